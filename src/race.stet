@@ -77,3 +77,42 @@ pub fn arrivals(track: Track, flips: [Flip]) -> Arrivals {
 
   Color.all.map(color => journey(track, flips, color).arrival)
 }
+
+// A flip can't rewrite the past: every lane that a color has entered stays as it was.
+pub proof fn a_flip_leaves_the_past_alone(track: Track, flips: [Flip], flip: Flip, color: Color) {
+  require flips.size < 1 << 48
+
+  claim every gate, leg in journey(track, flips, color).legs {
+    if leg.start <= flip.time { journey(track, flips + [flip], color).legs[gate] == leg }
+  }
+}
+
+// Nor does it reach ahead to a color that has already passed its gate.
+pub proof fn a_late_flip_changes_nothing(track: Track, flips: [Flip], flip: Flip, color: Color) {
+  require flips.size < 1 << 48, 0 <= flip.gate < track.size
+  require journey(track, flips, color).legs[flip.gate].start <= flip.time
+
+  claim journey(track, flips + [flip], color) == journey(track, flips, color)
+
+  legs_agree(track, flips, flip, color, track.size)
+}
+
+// By induction: if the earlier legs agree, the color reaches the next gate at the same time, and
+// finds it the same way.
+proof fn legs_agree(track: Track, flips: [Flip], flip: Flip, color: Color, count: Int) {
+  require flips.size < 1 << 48, 0 <= flip.gate < track.size, 0 <= count <= track.size
+  require journey(track, flips, color).legs[flip.gate].start <= flip.time
+
+  claim journey(track, flips + [flip], color).legs[..count]
+    == journey(track, flips, color).legs[..count]
+
+  if count > 0 {
+    legs_agree(track, flips, flip, color, count - 1)
+    spec before = journey(track, flips, color).legs[count - 1]
+    spec after = journey(track, flips + [flip], color).legs[count - 1]
+    prove before.start == after.start
+    prove is_switched(flips + [flip], count - 1, before.start)
+      == is_switched(flips, count - 1, before.start)
+    prove before == after
+  }
+}
