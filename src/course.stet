@@ -1,0 +1,120 @@
+// Makes courses. The generator lays a random track, plays a random run on it, and asks for whatever
+// that run achieved. It throws away runs that would make a dull or an unfair course.
+import random { Rng }
+import ./goal { Goal }
+import ./light { Color, Lane, lane_length }
+import ./race { Flip, Stage, Track, arrivals, journey, max_gates, run_up }
+
+// The fewest ticks that a player gets for a flip between two colors, and between two such flips.
+const reaction_time = 4
+
+pub type GateCount = Int where 1 <= it <= max_gates
+
+// A split is a flip in the middle of the procession, which divides it between two lanes.
+pub type Challenge = tie | splits(Int)
+
+pub type Course {
+  pub readonly track: Track,
+  pub readonly goal: Goal,
+  // The flips of the generator's own run, in the order that it made them.
+  pub readonly solution: List<Flip>,
+}
+  // Every course can be won.
+  claim @goal.is_met_by(arrivals(@track, @solution))
+
+// Tries random runs until one suits. The challenge has to be possible with that many gates.
+pub fn Course.generate(edit rng: Rng, gates: GateCount, challenge: Challenge) -> Course {
+  splits = if challenge is :splits(count) { count } else { 0 }
+  loop {
+    track: Track = List.filled_by(gates, _ => random_stage(edit rng))
+    solution = random_run(edit rng, track, splits) else continue
+    goal = Goal.from_finish(arrivals(track, solution)) else continue
+    course = Course { track, goal, solution }
+    if (goal is :tie) == (challenge is :tie) and course.is_worth_playing() { return course }
+  }
+}
+
+// The flips that the generator made after the flash was fired.
+pub fn Course.splits(self) -> List<Flip> { @solution.filter(flip => flip.time > 0) }
+
+const lanes: List<Lane> = [
+  :air,
+  :air,
+  :glass(1),
+  :glass(2),
+  :glass(3),
+  :mirrors(1),
+  :mirrors(2),
+  :mirrors(3),
+]
+
+fn random_stage(edit rng: Rng) -> Stage {
+  loop {
+    stage = Stage { top: lanes[rng.below(lanes.size)], bottom: lanes[rng.below(lanes.size)] }
+    if stage.top != stage.bottom { return stage }
+  }
+}
+
+// Plays the track from left to right, since a flip changes when the colors reach the later gates.
+// Returns none if the run leaves no time for one of its splits.
+fn random_run(edit rng: Rng, track: Track, splits: Int) -> List<Flip>? {
+  var flips = presets(track, rng.below(1 << track.size))
+
+  // The colors all reach the first gate together, so it can't divide them.
+  split_gates = List.filled_by(splits, _ => rng.between(1, track.size - 1))
+  for gate in split_gates.sorted() {
+    time = try rng.choice(openings(track, flips, gate))
+    if flips.any(flip => (flip.time - time).abs() < reaction_time) { return none }
+    flips.push(Flip { time, gate })
+  }
+
+  flips.sorted_by(flip => flip.time)
+}
+
+// The flips that switch some gates before the start. Each bit of `pattern` stands for one gate.
+fn presets(track: Track, pattern: Int) -> List<Flip> {
+  var flips = List<Flip>()
+  for gate in 0..track.size {
+    if ((pattern >> gate) & 1) == 1 { flips.push(Flip { time: 0, gate }) }
+  }
+
+  flips
+}
+
+// The middle of each gap in the procession at this gate that's wide enough for a person to hit.
+fn openings(track: Track, flips: [Flip], gate: Int) -> List<Int> {
+  times = Color.all.map(color => journey(track, flips, color).legs[gate].start).sorted()
+  var middles = List<Int>()
+  for at in 1..times.size {
+    if times[at] - times[at - 1] >= reaction_time { middles.push((times[at - 1] + times[at]) / 2) }
+  }
+
+  middles
+}
+
+fn Course.is_worth_playing(self) -> Bool {
+  // Violet comes last if the player does nothing, and never loses in the run that's asked for.
+  if goal.place(arrivals(@track, []), :violet) != Color.all.size { return false }
+  times = arrivals(@track, @solution)
+  if goal.place(times, :violet) != 1 { return false }
+
+  // A tie through nothing but air never pulls the colors apart.
+  if times.max() == run_up + @track.size * lane_length { return false }
+
+  splits = @splits()
+  if splits.is_empty() { return @winning_presets() == 1 }
+  @winning_presets() == 0
+    and splits.all(split => not @is_won_by(@solution.filter(flip => flip != split)))
+}
+
+fn Course.is_won_by(self, flips: [Flip]) -> Bool { @goal.is_met_by(arrivals(@track, flips)) }
+
+// How many ways there are to win by setting the gates and then leaving them alone.
+fn Course.winning_presets(self) -> Int {
+  var count = 0
+  for pattern in 0..(1 << @track.size) {
+    if @is_won_by(presets(@track, pattern)) { count += 1 }
+  }
+
+  count
+}

@@ -1,0 +1,39 @@
+import ./light { Color }
+import ./race { Flip, arrivals }
+
+test "every course has its level's gates and challenge" (seed: Int, level: Level) {
+  made = level.course(seed)
+  expect made.track.size == level.gates
+  match level.challenge {
+    :tie => expect made.goal is :tie and made.splits().is_empty()
+    :splits(count) => expect made.goal is :order(_) and made.splits().size == count
+  }
+}
+
+test "Violet is last if nothing is done, and first in every order" (seed: Int, level: Level) {
+  made = level.course(seed)
+  idle = arrivals(made.track, [])
+  expect idle[..6].all(time => time < idle[6])
+  if made.goal is :order(colors) {
+    expect colors[0] == :violet and Color.all.all(color => colors.has(color))
+  }
+}
+
+test "a player may be two ticks early or one late with every split" (seed: Int, level: Level) {
+  made = level.course(seed)
+  for error in -2..=1 {
+    flips = made.solution.map(flip => {
+      if flip.time > 0 { Flip { ..flip, time: flip.time + error } } else { flip }
+    })
+
+    expect made.goal.is_met_by(arrivals(made.track, flips))
+  }
+
+  splits = made.splits()
+  for at in 1..splits.size { expect splits[at].time - splits[at - 1].time >= 4 }
+}
+
+test "a seed repeats its courses, and other seeds give others" {
+  expect Level.final.course(1) == Level.final.course(1)
+  expect Set.of(List.filled_by(20, seed => "{Level.final.course(seed).track}")).size == 20
+}
