@@ -1,0 +1,91 @@
+// The state of a game, and what the player can do to it. This module knows nothing about the screen
+// or real time: the view calls `tick` on a timer.
+import ./course { Course }
+import ./level { Level }
+import ./light { Color }
+import ./race { Arrivals, Flip, Journey, Side }
+
+// The ticks between the last arrival and the photo, which let the player see it cross the line.
+const photo_delay = 10
+
+pub type Phase = setting_up | racing | paused | photo
+
+pub type Game {
+  pub readonly seed: Int,
+  pub readonly level: Level,
+  pub readonly course: Course,
+  pub readonly phase: Phase = :setting_up,
+  // The ticks since the flash was fired.
+  pub readonly clock: Int = 0,
+  pub readonly flips: List<Flip> = [],
+}
+
+pub fn Game.new(seed: Int) -> Game {
+  Game { seed, level: :first_win, course: Level.first_win.course(seed) }
+}
+
+pub fn Game.journey(self, color: Color) -> Journey { race.journey(@course.track, @flips, color) }
+
+// When each color has finished, or will if the gates are left as they are.
+pub fn Game.arrivals(self) -> Arrivals { race.arrivals(@course.track, @flips) }
+
+// Where this gate will send the next color to reach it.
+pub fn Game.open_side(self, gate: Int) -> Side { race.side_at(@flips, gate, @clock + 1) }
+
+pub fn Game.is_won(self) -> Bool {
+  claim result
+    == (@phase is :photo and @course.goal.is_met_by(race.arrivals(@course.track, @flips)))
+
+  @phase is :photo and @course.goal.is_met_by(@arrivals())
+}
+
+// Whether every color has passed every gate, so that there's nothing left to steer.
+pub fn Game.is_decided(self) -> Bool {
+  Color.all.all(color => @journey(color).legs.all(leg => leg.start <= @clock))
+}
+
+pub fn Game.flip(edit self, gate: Size) {
+  // A flip is logged at the present time, and so can't reach a color that's past the gate.
+  claim @flips
+    == if gate < @course.track.size and @phase is not :photo {
+      old @flips + [Flip { time: @clock, gate }]
+    } else {
+      old @flips
+    }
+
+  if gate < @course.track.size and @phase is not :photo { @flips.push(Flip { time: @clock, gate }) }
+}
+
+pub fn Game.fire_or_pause(edit self) {
+  @phase = match @phase {
+    :setting_up | :paused => :racing
+    :racing => :paused
+    :photo => :photo
+  }
+}
+
+pub fn Game.tick(edit self) {
+  if @phase is not :racing { return }
+  @clock += 1
+  if @arrivals().all(time => time + photo_delay <= @clock) { @phase = :photo }
+}
+
+// Goes back to the start, with the gates as they were set before the flash.
+pub fn Game.retry(edit self) {
+  @flips.retain(flip => flip.time == 0)
+  @clock = 0
+  @phase = :setting_up
+}
+
+// Moves this many courses forward or back, if there's a course there.
+pub fn Game.skip(edit self, step: Int) {
+  @level = Level.all.get(Int(@level) + step) else return
+  @course = @level.course(@seed)
+  @flips.clear()
+  @retry()
+}
+
+// Leaves the photo, for the next course after a win or another try after a loss.
+pub fn Game.carry_on(edit self) {
+  if @is_won() { @skip(1) } else if @phase is :photo { @retry() }
+}

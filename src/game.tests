@@ -1,0 +1,91 @@
+fn game_at(seed: Int, level: Level) -> Game {
+  var game = Game.new(seed)
+  game.skip(Int(level))
+  game
+}
+
+// Plays a whole race as a player would, making each flip when the clock shows its time.
+fn Game.play(edit self, flips: [Flip]) {
+  @fire_or_pause()
+  while @phase is :racing {
+    for flip in flips {
+      if flip.time == @clock { @flip(Size(flip.gate)) }
+    }
+
+    @tick()
+  }
+}
+
+test "a player who repeats the generator's run wins" (seed: Int, level: Level) {
+  var game = game_at(seed, level)
+  game.play(game.course.solution)
+  expect game.is_won()
+}
+
+test "a player who does nothing loses, and tries the same course again" (seed: Int, level: Level) {
+  var game = game_at(seed, level)
+  game.play([])
+  expect game.phase is :photo and not game.is_won()
+  game.carry_on()
+  expect game == game_at(seed, level)
+}
+
+test "a win leads to the next course, with its gates at rest" {
+  var game = Game.new(1)
+  game.flip(0)
+  expect not game.is_won()
+  game.play([])
+  game.carry_on()
+  expect game.level is :first_tie and game.phase is :setting_up and game.flips.is_empty()
+}
+
+test "the clock runs only while racing" {
+  var game = Game.new(1)
+  for expected in [0, 1, 1, 2] {
+    game.tick()
+    expect game.clock == expected
+    game.fire_or_pause()
+  }
+}
+
+test "a retry keeps the gates as they were at the start" {
+  var game = game_at(1, :first_split)
+  game.play([Flip { time: 0, gate: 0 }, Flip { time: 9, gate: 0 }, Flip { time: 30, gate: 1 }])
+  game.retry()
+  expect game.open_side(0) is :bottom and game.open_side(1) is :top
+}
+
+test "there's no course before the first or after the last" {
+  var game = Game.new(1)
+  game.skip(each(-1, 10))
+  expect game == Game.new(1)
+}
+
+// Each step waits for some ticks and then flips a gate, which may not exist.
+type Wait = Int where 0 <= it <= 30
+type GateKey = Size where it <= 4
+
+test "a color goes where the gate pointed just before it got there, and stays there" (
+  seed: Int,
+  level: Level,
+  steps: List<(Wait, GateKey)>,
+) {
+  var game = game_at(seed, level), seen = List<(Color, Int, Side)>()
+  game.fire_or_pause()
+  for (wait, key) in steps {
+    for _ in 0..wait {
+      if game.phase is :photo { break }
+      for color in Color.all {
+        for gate, leg in game.journey(color).legs {
+          if leg.start == game.clock + 1 { seen.push((color, gate, game.open_side(gate))) }
+        }
+      }
+
+      game.tick()
+    }
+
+    game.flip(key)
+  }
+
+  for (color, gate, side) in seen { expect game.journey(color).legs[gate].side == side }
+}
