@@ -6,19 +6,26 @@ import io
 import screen_io { ScreenIo }
 import terminal
 import extra/term_ui as ui
+import ./game { Game }
 import ./view
 
 // Steer a flash of seven colors to the finish in the order that each course asks for.
-data Options is cli.Cli {}
+data Options {
+  seed: Int?,  // play the courses that this number gives, in place of random ones
+}
+
+Options is cli.Cli { seed as "--seed N" }
 
 // How long the program has to finish after a signal such as SIGTERM.
 const time_to_stop = 5s
 
 // Takes over the terminal, runs the view until it ends, and then puts the terminal back.
-fn run_on_screen() -> ui.Ending {
+fn run_on_screen(edit game: Game) -> ui.Ending {
   (ending, received) = terminal.full_screen(time_to_stop, screen => with ScreenIo = screen.io() {
-    var state = 0
-    ui.run(edit state, (edit _, edit provider) => with ui.View = edit provider { view.show() })
+    options = ui.Options { uses_mouse: false }
+    ui.run(edit game, options, (edit draft, edit provider) => with ui.View = edit provider {
+      view.show(edit draft)
+    })
   })
 
   // If a signal stopped the program, it exits by that signal once main has returned.
@@ -27,8 +34,11 @@ fn run_on_screen() -> ui.Ending {
 }
 
 fn main() -> u8 {
-  _ = cli.read<Options>("violet") catch e { return cli.report(e) }
-  ending = run_on_screen() catch e { return io.report(1, "violet: can't use the terminal: {e}") }
+  options = cli.read<Options>("violet") catch e { return cli.report(e) }
+  var game = Game.new(options.seed else view.random_seed())
+  ending = run_on_screen(edit game) catch e {
+    return io.report(1, "violet: can't use the terminal: {e}")
+  }
 
   match ending {
     :quit => 0

@@ -36,3 +36,13 @@ pub fn clear(edit frame: Frame) {
 pub fn put_centered(edit frame: Frame, row: Int, text: Str, style: Style) {
   frame.put((frame.columns - text.char_count()) / 2, row, text, style)
 }
+
+// Lists keys and what they do, on the last row.
+pub fn put_keys(edit frame: Frame, keys: [(Text, Str)]) {
+  width = keys.sum(((key, action)) => "{key} {action}  ".char_count()) - 2
+  frame.put((frame.columns - width) / 2, frame.rows - 1, "", plain)
+  for (key, action) in keys {
+    frame.append(key, bright)
+    frame.append(" {action}  ", faint)
+  }
+}

@@ -1,8 +1,65 @@
-// What the screen shows, and what each key does.
+// Chooses the screen to show, runs the race's clock, and says what each key does.
 import extra/term_ui as ui
+import extra/tui { Frame }
+import ./game { Game }
+import ./palette
+import ./race { max_gates }
+import ./race_view
+
+const tick_time = 125ms
+
+// Once there's nothing left to steer, the race hurries to its finish.
+const hurried_tick_time = 45ms
+
+// Short enough to pass on to a friend.
+pub fn random_seed() -> Int { Random.below(1_000_000) }
 
 // This runs again after every key or timer, so change the state only inside a handler.
-pub fn show() {
-  ui.label("LET VIOLET WIN")
-  if ui.is_pressed(:char('q')) { ui.quit() }
+pub fn show(edit game: Game) {
+  ui.with_size((columns, rows) => {
+    // The race stands still while it can't be seen.
+    if columns < palette.columns or rows < palette.rows {
+      ui.text(
+        "Let Violet Win needs {palette.columns} columns and {palette.rows} rows. Enlarge the terminal, or press q to quit."
+      )
+    } else {
+      handle_keys(edit game)
+      if game.phase is :racing and ui.every("tick", tick_length(game)) { game.tick() }
+      ui.canvas((edit frame) => draw(edit frame, game))
+    }
+  })
+
+  if is_typed('q') { ui.quit() }
+}
+
+fn tick_length(game: Game) -> Duration {
+  if game.is_decided() { hurried_tick_time } else { tick_time }
+}
+
+// Caps Lock makes no difference.
+fn is_typed(letter: Char) -> Bool {
+  ui.is_pressed(:char(letter)) or ui.is_pressed(:char(letter.upper_ascii()))
+}
+
+fn handle_keys(edit game: Game) {
+  for gate in 0..max_gates {
+    if ui.is_pressed(:char(Char(u8('1' + gate)))) { game.flip(gate) }
+  }
+
+  if ui.is_pressed(:char(' ')) { game.fire_or_pause() }
+  if ui.is_pressed(:enter) { game.carry_on() }
+  if is_typed('r') { game.retry() }
+  if is_typed('n') { game.skip(1) }
+  if is_typed('p') { game.skip(-1) }
+}
+
+fn draw(edit frame: Frame, game: Game) {
+  var page = Frame.new((palette.columns, palette.rows))
+  palette.clear(edit page)
+  race_view.draw(edit page, game)
+
+  palette.clear(edit frame)
+  left = max(frame.columns - page.columns, 0) / 2
+  top = max(frame.rows - page.rows, 0) / 2
+  frame.put_frame(left, top, page)
 }

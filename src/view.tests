@@ -1,0 +1,88 @@
+import ./level { Level }
+
+// A game on a screen with no terminal.
+type Player { game: Game, session: ui.Session }
+
+fn Player.new(seed: Int, level: Level) -> Player {
+  var player = Player { game: Game.new(seed), session: ui.Session.new((80, 24)) }
+  player.press("n".repeat(Int(level)))
+  player
+}
+
+fn Player.screen(edit self) -> Text {
+  @session.render((edit provider) => with ui.View = edit provider { show(edit @game) }).text()
+}
+
+fn Player.press(edit self, keys: Str) {
+  @session.send_keys(keys)
+  _ = @screen()
+}
+
+// Waits for the next tick, and returns how long that took.
+fn Player.wait(edit self) -> Duration {
+  time = @session.next_timeout() else panic("the clock isn't running")
+  @session.advance(time)
+  _ = @screen()
+  time
+}
+
+fn Player.play_solution(edit self) {
+  @press(" ")
+  solution = copy @game.course.solution
+  while @game.phase is :racing {
+    for flip in solution {
+      if flip.time == @game.clock { @press("{flip.gate + 1}") }
+    }
+
+    _ = @wait()
+  }
+}
+
+test "the generator's run can be played with the keys" {
+  var player = Player.new(7, each(Level.all))
+  player.play_solution()
+  expect player.game.is_won()
+}
+
+test "the forecast follows the gates" {
+  var player = Player.new(1, :first_win)
+  expect player.screen().contains("Wanted        V  ›  I  ›  B  ›  G  ›  Y  ›  O  ›  R\n")
+  expect player.screen().contains("Heading for   R  ›  O  ›  Y  ›  G  ›  B  ›  I  ›  V\n")
+  expect not player.screen().contains("on course")
+  player.press("1")
+  expect player.screen()
+    .contains("Heading for   V  ›  I  ›  B  ›  G  ›  Y  ›  O  ›  R   ✓ on course")
+}
+
+test "the race hurries once every color has passed the last gate" {
+  var player = Player.new(1, :first_win)
+  player.press(" ")
+  expect List.filled_by(7, _ => player.wait().ms()) == [125, 125, 125, 125, 125, 45, 45]
+}
+
+test "the race waits while the terminal is too small" {
+  var player = Player.new(1, :first_win)
+  player.press(" ")
+  player.session.resize(each((79, 24), (80, 23)))
+  expect player.screen().contains("needs 80 columns")
+  player.session.advance(10s)
+  player.press("Q")
+  expect player.game.clock == 0 and player.session.has_quit()
+}
+
+test "each level's advice fits on the screen" {
+  chosen = each(Level.all)
+  expect Player.new(1, chosen).screen().contains(level.advice(chosen))
+}
+
+test "any keys can be pressed on a screen of any size" (columns: u8, rows: u8, choices: List<u8>) {
+  var player = Player.new(1, :final)
+  player.session.resize((Int(columns), Int(rows)))
+  _ = player.screen()
+  for choice in choices.first_items(30) {
+    events = player.session.active_events()
+    player.session.send_event(events[choice % events.size])
+    player.session.advance(1s)
+    expect player.screen() succeeds
+  }
+}
