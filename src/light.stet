@@ -19,6 +19,14 @@ pub type Strength = Int where 1 <= it <= 3
 
 pub type Lane = air | glass(Strength) | mirrors(Strength)
 
+pub fn Lane.material(self) -> Str {
+  match self {
+    :air => "air"
+    :glass(_) => "glass"
+    :mirrors(_) => "mirrors"
+  }
+}
+
 // The steps between the two mirrors that this color bounces between. Red's are the furthest apart.
 pub fn Color.detour(self) -> Int { 7 - Int(self) }
 

@@ -9,7 +9,7 @@ import ./race { Arrivals }
 import ./track_view
 
 const chips_column = 14
-const message_row = 22
+pub const message_row = 22
 
 pub fn draw(edit frame: Frame, game: Game) {
   draw_header(edit frame, game)

@@ -43,11 +43,10 @@ table tint(lane: Lane) -> tui.Color {
 
 fn in_lane(lane: Lane, style: Style) -> Style { Style { ..style, background: tint(lane) } }
 
-pub fn lane_name(lane: Lane) -> Text {
+fn lane_name(lane: Lane) -> Text {
   match lane {
-    :air => "air"
-    :glass(strength) => "glass ×{strength}"
-    :mirrors(strength) => "mirrors ×{strength}"
+    :air => lane.material()
+    :glass(strength) | :mirrors(strength) => "{lane.material()} ×{strength}"
   }
 }
 

@@ -3,6 +3,7 @@ import extra/term_ui as ui
 import extra/tui { Frame }
 import ./game { Game }
 import ./palette
+import ./photo_view
 import ./race { max_gates }
 import ./race_view
 
@@ -56,7 +57,11 @@ fn handle_keys(edit game: Game) {
 fn draw(edit frame: Frame, game: Game) {
   var page = Frame.new((palette.columns, palette.rows))
   palette.clear(edit page)
-  race_view.draw(edit page, game)
+  if game.phase is :photo {
+    photo_view.draw(edit page, game)
+  } else {
+    race_view.draw(edit page, game)
+  }
 
   palette.clear(edit frame)
   left = max(frame.columns - page.columns, 0) / 2

@@ -86,3 +86,29 @@ test "any keys can be pressed on a screen of any size" (columns: u8, rows: u8, c
     expect player.screen() succeeds
   }
 }
+
+test "the photo finish shows each color's route and sum" {
+  var player = Player.new(1, :first_split)
+  player.play_solution()
+  screen = player.screen()
+  expect screen.contains("PHOTO FINISH") and screen.contains("Violet wins")
+  expect screen.contains("1st Violet  5 + 20 mirrors + 16 air     =  41")
+  expect screen.contains("7th Yellow  5 + 36 mirrors + 34 glass   =  75")
+}
+
+test "every sum in a photo finish adds up" (seed: Int, level: Level) {
+  var player = Player.new(seed, level)
+  for flip in copy player.game.course.solution {
+    if flip.time == 0 { player.press("{flip.gate + 1}") }
+  }
+
+  player.press(" ")
+  while player.game.phase is :racing { player.game.tick() }
+
+  screen = player.screen()
+  for line in screen.lines()[14..21] {
+    numbers = line.words().filter_map(word => word.to_int())
+    expect numbers.size == level.gates + 2
+    expect numbers[..numbers.size - 1].sum() == numbers.last()
+  }
+}

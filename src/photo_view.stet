@@ -1,0 +1,106 @@
+// The photo finish: a picture taken as the winner crosses the line, the sum behind each color's
+// time, and the verdict.
+import extra/tui { Frame, Style }
+import ./game { Game }
+import ./goal
+import ./light { Color }
+import ./palette { bright, faint, filled, gold, ink, plain }
+import ./race { Arrivals, run_up }
+import ./race_view
+import ./track_view { ordinal }
+
+const photo_row = 5
+const line_column = 70
+const results_row = 14
+
+// How far left of the line the last color may be drawn, and the most columns that one tick takes.
+const photo_span = 60
+const max_columns_per_tick = 3
+
+const streak = "┄┄┄───━━━━"
+
+pub fn draw(edit frame: Frame, game: Game) {
+  times = game.arrivals()
+  race_view.draw_header(edit frame, game)
+  frame.put(1, 2, "Finished", plain)
+  race_view.draw_finish(edit frame, 2, times)
+
+  draw_photo(edit frame, times)
+  for at, color in goal.standings(times) { draw_result(edit frame, results_row + at, game, color) }
+
+  style = if game.is_won() { gold } else { bright }
+  palette.put_centered(edit frame, race_view.message_row, verdict(game.course.goal, times), style)
+  palette.put_keys(edit frame, keys(game))
+}
+
+fn draw_photo(edit frame: Frame, times: Arrivals) {
+  for row in [photo_row - 1, photo_row + Color.all.size] {
+    frame.put(1, row, "■ ".repeat(39), faint)
+  }
+
+  palette.put_centered(edit frame, photo_row - 1, " PHOTO FINISH ", bright)
+
+  order = goal.standings(times)
+  best = times[Int(order[0])]
+  spread = times[Int(order[order.size - 1])] - best
+  for color in Color.all {
+    (row, gap) = (photo_row + Int(color), times[Int(color)] - best)
+    nose = line_column - columns_behind(gap, spread)
+    frame.put(line_column, row, "▚", bright)
+    if spread == 0 {
+      // In a perfect tie, the colors add up to white light again.
+      frame.put(4, row, streak + "━".repeat(10), ink(color))
+      frame.append("░░░▒▒▒▓▓▓" + "█".repeat(37), bright)
+    } else {
+      frame.put(nose - 3 - streak.char_count(), row, streak, ink(color))
+    }
+
+    frame.put(nose - 3, row, " {color.letter} ", filled(ink(color)))
+    if gap > 0 { frame.put(line_column + 2, row, "+{gap}", ink(color)) }
+  }
+}
+
+// This rounds up, so that only a winner touches the line.
+fn columns_behind(gap: Int, spread: Int) -> Int {
+  (gap * photo_span).ceil_div(max(spread, photo_span / max_columns_per_tick))
+}
+
+fn draw_result(edit frame: Frame, row: Int, game: Game, color: Color) {
+  journey = game.journey(color)
+  terms = journey.legs.map(leg => " + {leg.delay} {leg.lane.material().pad_end(7)}")
+  place = ordinal(goal.place(game.arrivals(), color))
+  name = "{place} {color.title.pad_end(6)}  "
+  sum = "{run_up}{terms.join("")} = "
+  total = "{journey.arrival}".pad_start(3)
+
+  frame.put((frame.columns - name.size - sum.size - total.size) / 2, row, name, ink(color))
+  frame.append(sum, plain)
+  frame.append(total, Style { ..ink(color), bold: true })
+}
+
+fn verdict(wanted: goal.Goal, times: Arrivals) -> Text {
+  match wanted {
+    :order(colors) => {
+      (ahead, behind) =
+        goal.first_upset(colors, times) else return "Violet wins, and every color is in its place!"
+
+      gap = times[Int(ahead)] - times[Int(behind)]
+      outcome = if gap == 0 { "they tied" } else { "was {gap} ticks behind" }
+      "Not this time. {ahead.title} had to beat {behind.title}, but {outcome}."
+    }
+    :tie => {
+      if wanted.is_met_by(times) {
+        return "A perfect tie! The seven colors are white light again."
+      }
+
+      order = goal.standings(times)
+      (first, last) = (order[0], order[order.size - 1])
+      gap = times[Int(last)] - times[Int(first)]
+      "Not a tie. {first.title} was {gap} ticks ahead of {last.title}."
+    }
+  }
+}
+
+fn keys(game: Game) -> List<(Text, Str)> {
+  [("Enter", if game.is_won() { "carry on" } else { "try again" }), ("q", "quit")]
+}
