@@ -20,8 +20,8 @@ pub table hue(color: Color) -> tui.Color {
   :yellow => :numbered(226)
   :green  => :numbered(46)
   :blue   => :numbered(39)
-  :indigo => :numbered(63)
-  :violet => :numbered(171)
+  :indigo => :numbered(105)
+  :violet => :numbered(207)
 }
 
 pub fn ink(color: Color) -> Style { Style { ..plain, color: hue(color) } }

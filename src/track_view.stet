@@ -4,7 +4,7 @@ import extra/tui { Frame, Style }
 import ./game { Game }
 import ./goal
 import ./light { Color, Lane, lane_length }
-import ./palette { bright, faint, filled, gold, ink, plain }
+import ./palette { bright, faint, filled, ink, plain }
 import ./race { Leg, Side, run_up }
 
 // The gates' numbers are on this row, between the top lanes and the bottom ones.
@@ -37,7 +37,7 @@ fn row_of(side: Side, color: Color) -> Int {
 
 table tint(lane: Lane) -> tui.Color {
   :air        => :numbered(233)
-  :glass(_)   => :numbered(17)
+  :glass(_)   => :numbered(234)
   :mirrors(_) => :numbered(236)
 }
 
@@ -87,7 +87,7 @@ fn draw_lane(edit frame: Frame, layout: Layout, game: Game, gate: Int, side: Sid
 
   texture = (if lane is :glass(_) { "░" } else { " " }).repeat(lane_length * layout.zoom)
   for color in Color.all {
-    frame.put(left, row_of(side, color), texture, in_lane(lane, Style { color: :numbered(25) }))
+    frame.put(left, row_of(side, color), texture, in_lane(lane, Style { color: :numbered(31) }))
   }
 }
 
@@ -115,9 +115,9 @@ fn draw_delays(edit frame: Frame, layout: Layout, game: Game, gate: Int, side: S
 fn draw_gate(edit frame: Frame, layout: Layout, game: Game, gate: Int) {
   column = layout.gate_column(gate)
   (closed, arrow) = if game.open_side(gate) is :top { (Side.bottom, "▲") } else { (Side.top, "▼") }
-  for color in Color.all { frame.put(column, row_of(closed, color), "█", gold) }
-  frame.put(column - 1, middle_row, " {gate + 1} ", filled(gold))
-  frame.put(column + 3, middle_row, arrow, gold)
+  for color in Color.all { frame.put(column, row_of(closed, color), "█", plain) }
+  frame.put(column - 1, middle_row, " {gate + 1} ", filled(bright))
+  frame.put(column + 3, middle_row, arrow, bright)
 }
 
 // Draws the lamp, with the white flash until it reaches the first gate, and the finish line.
