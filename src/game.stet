@@ -18,6 +18,10 @@ pub type Game {
   // The ticks since the flash was fired.
   pub readonly clock: Int = 0,
   pub readonly flips: List<Flip> = [],
+  // Whether the generator is at the gates, and the player only watches.
+  pub readonly is_replay: Bool = false,
+  // How many gates, from the left, show the way that the generator's run went.
+  pub readonly hinted_gates: Int = 0,
 }
 
 pub fn Game.new(seed: Int) -> Game {
@@ -34,9 +38,11 @@ pub fn Game.open_side(self, gate: Int) -> Side { race.side_at(@flips, gate, @clo
 
 pub fn Game.is_won(self) -> Bool {
   claim result
-    == (@phase is :photo and @course.goal.is_met_by(race.arrivals(@course.track, @flips)))
+    == (@phase is :photo
+      and not @is_replay
+      and @course.goal.is_met_by(race.arrivals(@course.track, @flips)))
 
-  @phase is :photo and @course.goal.is_met_by(@arrivals())
+  @phase is :photo and not @is_replay and @course.goal.is_met_by(@arrivals())
 }
 
 // Whether every color has passed every gate, so that there's nothing left to steer.
@@ -47,13 +53,14 @@ pub fn Game.is_decided(self) -> Bool {
 pub fn Game.flip(edit self, gate: Size) {
   // A flip is logged at the present time, and so can't reach a color that's past the gate.
   claim @flips
-    == if gate < @course.track.size and @phase is not :photo {
+    == if gate < @course.track.size and @phase is not :photo and not @is_replay {
       old @flips + [Flip { time: @clock, gate }]
     } else {
       old @flips
     }
 
-  if gate < @course.track.size and @phase is not :photo { @flips.push(Flip { time: @clock, gate }) }
+  if gate >= @course.track.size or @phase is :photo or @is_replay { return }
+  @flips.push(Flip { time: @clock, gate })
 }
 
 pub fn Game.fire_or_pause(edit self) {
@@ -67,6 +74,7 @@ pub fn Game.fire_or_pause(edit self) {
 pub fn Game.tick(edit self) {
   if @phase is not :racing { return }
   @clock += 1
+  if @is_replay { @follow_solution() }
   if @arrivals().all(time => time + photo_delay <= @clock) { @phase = :photo }
 }
 
@@ -75,6 +83,25 @@ pub fn Game.retry(edit self) {
   @flips.retain(flip => flip.time == 0)
   @clock = 0
   @phase = :setting_up
+  @is_replay = false
+}
+
+// Shows the way through one more gate, or hides the hints once they're all showing.
+pub fn Game.hint(edit self) {
+  if @phase is :photo { @retry() }
+  @hinted_gates = (@hinted_gates + 1) % (@course.track.size + 1)
+}
+
+// Plays the generator's own run for the player to watch.
+pub fn Game.watch(edit self) {
+  @retry()
+  @is_replay = true
+  @phase = :racing
+  @follow_solution()
+}
+
+fn Game.follow_solution(edit self) {
+  @flips = @course.solution.filter(flip => flip.time <= @clock)
 }
 
 // Moves this many courses forward or back, if there's a course there.
@@ -82,6 +109,7 @@ pub fn Game.skip(edit self, step: Int) {
   @level = Level.all.get(Int(@level) + step) else return
   @course = @level.course(@seed)
   @flips.clear()
+  @hinted_gates = 0
   @retry()
 }
 

@@ -89,3 +89,18 @@ test "a color goes where the gate pointed just before it got there, and stays th
 
   for (color, gate, side) in seen { expect game.journey(color).legs[gate].side == side }
 }
+
+test "a replay meets the goal whatever is pressed, but isn't a win" (seed: Int, level: Level) {
+  var game = game_at(seed, level)
+  game.flip(0)
+  game.watch()
+  while game.phase is :racing {
+    game.flip(0)
+    game.tick()
+  }
+
+  expect game.flips == game.course.solution and game.course.goal.is_met_by(game.arrivals())
+  expect not game.is_won()
+  game.carry_on()
+  expect game.level == level and game.phase is :setting_up and not game.is_replay
+}

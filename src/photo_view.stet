@@ -29,7 +29,13 @@ pub fn draw(edit frame: Frame, game: Game) {
   for at, color in goal.standings(times) { draw_result(edit frame, results_row + at, game, color) }
 
   style = if game.is_won() { gold } else { bright }
-  palette.put_centered(edit frame, race_view.message_row, verdict(game.course.goal, times), style)
+  message = if game.is_replay {
+    "That's how it's done. Now it's your turn."
+  } else {
+    verdict(game.course.goal, times)
+  }
+
+  palette.put_centered(edit frame, race_view.message_row, message, style)
   palette.put_keys(edit frame, keys(game))
 }
 
@@ -102,5 +108,9 @@ fn verdict(wanted: goal.Goal, times: Arrivals) -> Text {
 }
 
 fn keys(game: Game) -> List<(Text, Str)> {
-  [("Enter", if game.is_won() { "carry on" } else { "try again" }), ("q", "quit")]
+  if game.is_won() {
+    return [("Enter", "carry on"), ("r", "race again"), ("q", "quit")]
+  }
+
+  [("Enter", "try again"), ("h", "hint"), ("w", "watch a winning run"), ("q", "quit")]
 }

@@ -60,6 +60,9 @@ fn draw_chips(edit frame: Frame, row: Int, chips: [(Str, Color)]) {
 
 fn message(game: Game) -> Text {
   match game.phase {
+    _ if game.is_replay => "This is the run that the course was made from. Press r to take over."
+    :setting_up if game.hinted_gates > 0 =>
+      "» marks each color's lane in a winning run. Press h for more, or w to watch it."
     :setting_up => level.advice(game.level)
     :paused => "Paused. The gates still work."
     :racing | :photo => ""
@@ -80,6 +83,7 @@ fn keys(game: Game) -> List<(Text, Str)> {
     (if gates == 1 { "1" } else { "1-{gates}" }, "flip"),
     ("Space", space),
     ("r", "retry"),
+    ("h", "hint"),
     ("q", "quit"),
   ]
 }

@@ -74,6 +74,7 @@ pub fn draw(edit frame: Frame, game: Game) {
     draw_gate(edit frame, layout, game, gate)
   }
 
+  draw_hints(edit frame, layout, game)
   draw_ends(edit frame, layout, game)
   for color in Color.all { draw_color(edit frame, layout, game, color) }
 }
@@ -118,6 +119,17 @@ fn draw_gate(edit frame: Frame, layout: Layout, game: Game, gate: Int) {
   for color in Color.all { frame.put(column, row_of(closed, color), "█", plain) }
   frame.put(column - 1, middle_row, " {gate + 1} ", filled(bright))
   frame.put(column + 3, middle_row, arrow, bright)
+}
+
+// Marks the lane that each color took in the generator's run.
+fn draw_hints(edit frame: Frame, layout: Layout, game: Game) {
+  for color in Color.all {
+    journey = race.journey(game.course.track, game.course.solution, color)
+    for gate, leg in journey.legs[..game.hinted_gates] {
+      style = in_lane(leg.lane, Style { ..ink(color), bold: true })
+      frame.put(layout.gate_column(gate) + 1, row_of(leg.side, color), "»", style)
+    }
+  }
 }
 
 // Draws the lamp, with the white flash until it reaches the first gate, and the finish line.

@@ -50,6 +50,8 @@ fn handle_keys(edit game: Game) {
   if ui.is_pressed(:char(' ')) { game.fire_or_pause() }
   if ui.is_pressed(:enter) { game.carry_on() }
   if is_typed('r') { game.retry() }
+  if is_typed('h') { game.hint() }
+  if is_typed('w') { game.watch() }
   if is_typed('n') { game.skip(1) }
   if is_typed('p') { game.skip(-1) }
 }

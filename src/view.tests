@@ -112,3 +112,29 @@ test "every sum in a photo finish adds up" (seed: Int, level: Level) {
     expect numbers[..numbers.size - 1].sum() == numbers.last()
   }
 }
+
+test "each hint marks one more gate, and another course starts with none" {
+  var player = Player.new(1, :first_split)
+  for marks in [7, 14, 0, 7] {
+    player.press("h")
+    expect player.screen().lines()[5..20].sum(line => line.count("»")) == marks
+  }
+
+  player.press("p")
+  expect not player.screen().contains("»")
+}
+
+test "the hints show where the procession divides" {
+  var player = Player.new(1, :first_split)
+  player.press("hh")
+  screen = player.screen()
+  top_lanes = screen.lines()[5..12]
+  expect top_lanes.map(line => line.count("»")) == [2, 2, 2, 1, 1, 1, 1]
+}
+
+test "w plays the generator's run" {
+  var player = Player.new(1, :final)
+  player.press("w")
+  while player.game.phase is :racing { _ = player.wait() }
+  expect player.screen().contains("1st Violet") and player.screen().contains("your turn")
+}
