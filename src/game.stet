@@ -4,6 +4,7 @@ import ./course { Course }
 import ./level { Level }
 import ./light { Color }
 import ./race { Arrivals, Flip, Journey, Side }
+import ./score { Score }
 
 // The ticks between the last arrival and the photo, which let the player see it cross the line.
 const photo_delay = 10
@@ -22,6 +23,10 @@ pub type Game {
   pub readonly is_replay: Bool = false,
   // How many gates, from the left, show the way that the generator's run went.
   pub readonly hinted_gates: Int = 0,
+  pub readonly is_slow_motion: Bool = false,
+  // Whether this race was paused or in slow motion while there was still something to steer.
+  pub readonly was_slowed: Bool = false,
+  pub readonly score: Score = Score.new(),
 }
 
 pub fn Game.new(seed: Int) -> Game {
@@ -69,13 +74,23 @@ pub fn Game.fire_or_pause(edit self) {
     :racing => :paused
     :photo => :photo
   }
+
+  if @phase is :paused { @note_slowing() }
+}
+
+pub fn Game.toggle_slow_motion(edit self) { @is_slow_motion = not @is_slow_motion }
+
+fn Game.note_slowing(edit self) {
+  if not @is_decided() { @was_slowed = true }
 }
 
 pub fn Game.tick(edit self) {
   if @phase is not :racing { return }
+  if @is_slow_motion { @note_slowing() }
   @clock += 1
   if @is_replay { @follow_solution() }
   if @arrivals().all(time => time + photo_delay <= @clock) { @phase = :photo }
+  if @is_won() { @score.record_win(@level, @was_slowed) }
 }
 
 // Goes back to the start, with the gates as they were set before the flash.
@@ -84,17 +99,20 @@ pub fn Game.retry(edit self) {
   @clock = 0
   @phase = :setting_up
   @is_replay = false
+  @was_slowed = false
 }
 
 // Shows the way through one more gate, or hides the hints once they're all showing.
 pub fn Game.hint(edit self) {
   if @phase is :photo { @retry() }
+  @score.note_hint(@level)
   @hinted_gates = (@hinted_gates + 1) % (@course.track.size + 1)
 }
 
 // Plays the generator's own run for the player to watch.
 pub fn Game.watch(edit self) {
   @retry()
+  @score.note_hint(@level)
   @is_replay = true
   @phase = :racing
   @follow_solution()

@@ -100,7 +100,46 @@ test "a replay meets the goal whatever is pressed, but isn't a win" (seed: Int, 
   }
 
   expect game.flips == game.course.solution and game.course.goal.is_met_by(game.arrivals())
-  expect not game.is_won()
+  expect not game.is_won() and game.score.total() == 0
   game.carry_on()
   expect game.level == level and game.phase is :setting_up and not game.is_replay
+}
+
+test "a hint or a replay costs one star, and slow motion or a pause another" {
+  var game = Game.new(1)
+  (help, easing) = (each("none", "hint", "watch"), each("none", "slow", "pause"))
+  if help == "hint" { game.hint() }
+  if help == "watch" { game.watch() }
+
+  // Leaving the course and coming back doesn't wipe out the hint.
+  game.skip(1)
+  game.skip(-1)
+  if easing == "slow" { game.toggle_slow_motion() }
+  if easing == "pause" {
+    for _ in 0..2 { game.fire_or_pause() }
+  }
+
+  game.play(game.course.solution)
+  expect game.score.total() == 3 - Int(help != "none") - Int(easing != "none")
+}
+
+test "a pause is free once the race is decided" {
+  var game = Game.new(1)
+  game.flip(0)
+  game.fire_or_pause()
+  for _ in 0..5 { game.tick() }
+  game.fire_or_pause()
+  game.play([])
+  expect game.score.stars(:first_win) == 3
+}
+
+test "a course keeps its best win" {
+  var game = Game.new(1)
+  game.flip(0)
+  for best in [2, 3, 3] {
+    game.toggle_slow_motion()
+    game.play([])
+    expect game.score.total() == best
+    game.retry()
+  }
 }

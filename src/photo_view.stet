@@ -7,6 +7,7 @@ import ./light { Color }
 import ./palette { bright, faint, filled, gold, ink, plain }
 import ./race { Arrivals, run_up }
 import ./race_view
+import ./score
 import ./track_view { ordinal }
 
 const photo_row = 5
@@ -24,6 +25,10 @@ pub fn draw(edit frame: Frame, game: Game) {
   race_view.draw_header(edit frame, game)
   frame.put(1, 2, "Finished", plain)
   race_view.draw_finish(edit frame, 2, times)
+
+  if game.is_won() {
+    frame.append("  {score.star_text(game.score.prize(game.level, game.was_slowed))}", gold)
+  }
 
   draw_photo(edit frame, times)
   for at, color in goal.standings(times) { draw_result(edit frame, results_row + at, game, color) }

@@ -6,6 +6,7 @@ import ./level { Level }
 import ./light { Color }
 import ./palette { bright, faint, filled, gold, ink, plain }
 import ./race { Arrivals }
+import ./score
 import ./track_view
 
 const chips_column = 14
@@ -27,6 +28,8 @@ pub fn draw_header(edit frame: Frame, game: Game) {
   frame.put(1, 0, "LET VIOLET WIN", Style { ..ink(:violet), bold: true })
   frame.append("   Course {Int(game.level) + 1} of {Level.all.size}: ", faint)
   frame.append(game.level.title, bright)
+  frame.append("  {score.star_text(game.score.stars(game.level))}", gold)
+  if game.is_slow_motion { frame.put(frame.columns - 12, 0, "slow motion", bright) }
 
   frame.put(1, 1, "Wanted", plain)
   match game.course.goal {
@@ -83,6 +86,7 @@ fn keys(game: Game) -> List<(Text, Str)> {
     (if gates == 1 { "1" } else { "1-{gates}" }, "flip"),
     ("Space", space),
     ("r", "retry"),
+    ("s", if game.is_slow_motion { "full speed" } else { "slow" }),
     ("h", "hint"),
     ("q", "quit"),
   ]

@@ -8,6 +8,7 @@ import ./race { max_gates }
 import ./race_view
 
 const tick_time = 125ms
+const slow_tick_time = 375ms
 
 // Once there's nothing left to steer, the race hurries to its finish.
 const hurried_tick_time = 45ms
@@ -34,7 +35,13 @@ pub fn show(edit game: Game) {
 }
 
 fn tick_length(game: Game) -> Duration {
-  if game.is_decided() { hurried_tick_time } else { tick_time }
+  if game.is_decided() {
+    hurried_tick_time
+  } else if game.is_slow_motion {
+    slow_tick_time
+  } else {
+    tick_time
+  }
 }
 
 // Caps Lock makes no difference.
@@ -50,6 +57,7 @@ fn handle_keys(edit game: Game) {
   if ui.is_pressed(:char(' ')) { game.fire_or_pause() }
   if ui.is_pressed(:enter) { game.carry_on() }
   if is_typed('r') { game.retry() }
+  if is_typed('s') { game.toggle_slow_motion() }
   if is_typed('h') { game.hint() }
   if is_typed('w') { game.watch() }
   if is_typed('n') { game.skip(1) }

@@ -138,3 +138,11 @@ test "w plays the generator's run" {
   while player.game.phase is :racing { _ = player.wait() }
   expect player.screen().contains("1st Violet") and player.screen().contains("your turn")
 }
+
+test "slow motion takes three times as long, and the photo shows what it cost" {
+  var player = Player.new(1, :first_win)
+  player.press("1s ")
+  expect player.wait() == 375ms and player.screen().contains("slow motion")
+  while player.game.phase is :racing { _ = player.wait() }
+  expect player.screen().count("★★☆") == 2
+}

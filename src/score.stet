@@ -1,0 +1,33 @@
+// The stars that the player has earned on each course.
+import ./level { Level }
+
+pub const max_stars = 3
+
+pub type Stars = Int where 0 <= it <= max_stars
+
+pub type Score { best: Map<Level, Stars> = Map(), hinted: Set<Level> = Set() }
+
+pub fn Score.new() -> Score { Score {} }
+
+pub fn Score.stars(self, level: Level) -> Stars { @best.get(level) else 0 }
+
+pub fn Score.total(self) -> Int { Level.all.sum(level => @stars(level)) }
+
+// A hint can't be unseen, so it counts against every later win on that course.
+pub fn Score.note_hint(edit self, level: Level) { @hinted.add(level) }
+
+// What a win is worth: one star, one more without hints, and one more at full speed.
+pub fn Score.prize(self, level: Level, was_slowed: Bool) -> Stars {
+  claim result >= 1
+
+  1 + Int(not @hinted.has(level)) + Int(not was_slowed)
+}
+
+pub fn Score.record_win(edit self, level: Level, was_slowed: Bool) {
+  // Racing again never costs a star.
+  claim every other: Level { @stars(other) >= (old self).stars(other) }
+
+  @best[level] = max(@stars(level), @prize(level, was_slowed))
+}
+
+pub fn star_text(stars: Stars) -> Text { "★".repeat(stars) + "☆".repeat(max_stars - stars) }
