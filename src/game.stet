@@ -11,6 +11,9 @@ const photo_delay = 10
 
 pub type Phase = setting_up | racing | paused | photo
 
+// A page that covers the track.
+pub type Sheet = rules | scores
+
 pub type Game {
   pub readonly seed: Int,
   pub readonly level: Level,
@@ -27,6 +30,7 @@ pub type Game {
   // Whether this race was paused or in slow motion while there was still something to steer.
   pub readonly was_slowed: Bool = false,
   pub readonly score: Score = Score.new(),
+  pub readonly sheet: Sheet? = none,
 }
 
 pub fn Game.new(seed: Int) -> Game {
@@ -131,7 +135,18 @@ pub fn Game.skip(edit self, step: Int) {
   @retry()
 }
 
-// Leaves the photo, for the next course after a win or another try after a loss.
+// Leaves the photo, for the next course after a win or another try after a loss. The scores come
+// after the final.
 pub fn Game.carry_on(edit self) {
-  if @is_won() { @skip(1) } else if @phase is :photo { @retry() }
+  if @phase is not :photo { return }
+  if not @is_won() { return @retry() }
+  if @level is :final { @open(:scores) } else { @skip(1) }
 }
+
+// This pauses a race, so that it's where the player left it when the sheet closes.
+pub fn Game.open(edit self, sheet: Sheet) {
+  if @phase is :racing { @fire_or_pause() }
+  @sheet = sheet
+}
+
+pub fn Game.close_sheet(edit self) { @sheet = none }

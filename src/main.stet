@@ -36,6 +36,7 @@ fn run_on_screen(edit game: Game) -> ui.Ending {
 fn main() -> u8 {
   options = cli.read<Options>("violet") catch e { return cli.report(e) }
   var game = Game.new(options.seed else view.random_seed())
+  game.open(:rules)
   ending = run_on_screen(edit game) catch e {
     return io.report(1, "violet: can't use the terminal: {e}")
   }

@@ -88,6 +88,7 @@ fn keys(game: Game) -> List<(Text, Str)> {
     ("r", "retry"),
     ("s", if game.is_slow_motion { "full speed" } else { "slow" }),
     ("h", "hint"),
+    ("?", "help"),
     ("q", "quit"),
   ]
 }

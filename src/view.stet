@@ -6,6 +6,7 @@ import ./palette
 import ./photo_view
 import ./race { max_gates }
 import ./race_view
+import ./sheet_view
 
 const tick_time = 125ms
 const slow_tick_time = 375ms
@@ -25,7 +26,7 @@ pub fn show(edit game: Game) {
         "Let Violet Win needs {palette.columns} columns and {palette.rows} rows. Enlarge the terminal, or press q to quit."
       )
     } else {
-      handle_keys(edit game)
+      if game.sheet is none { handle_track_keys(edit game) } else { handle_sheet_keys(edit game) }
       if game.phase is :racing and ui.every("tick", tick_length(game)) { game.tick() }
       ui.canvas((edit frame) => draw(edit frame, game))
     }
@@ -49,7 +50,14 @@ fn is_typed(letter: Char) -> Bool {
   ui.is_pressed(:char(letter)) or ui.is_pressed(:char(letter.upper_ascii()))
 }
 
-fn handle_keys(edit game: Game) {
+fn handle_sheet_keys(edit game: Game) {
+  if game.sheet is some(:scores) and is_typed('g') { game = Game.new(random_seed()) }
+  for key in [tui.Key.enter, :escape, :tab, :char(' '), :char('?')] {
+    if ui.is_pressed(key) { game.close_sheet() }
+  }
+}
+
+fn handle_track_keys(edit game: Game) {
   for gate in 0..max_gates {
     if ui.is_pressed(:char(Char(u8('1' + gate)))) { game.flip(gate) }
   }
@@ -62,15 +70,18 @@ fn handle_keys(edit game: Game) {
   if is_typed('w') { game.watch() }
   if is_typed('n') { game.skip(1) }
   if is_typed('p') { game.skip(-1) }
+  if ui.is_pressed(:char('?')) { game.open(:rules) }
+  if ui.is_pressed(:tab) { game.open(:scores) }
 }
 
 fn draw(edit frame: Frame, game: Game) {
   var page = Frame.new((palette.columns, palette.rows))
   palette.clear(edit page)
-  if game.phase is :photo {
-    photo_view.draw(edit page, game)
-  } else {
-    race_view.draw(edit page, game)
+  match game.sheet {
+    some(:rules) => sheet_view.draw_rules(edit page)
+    some(:scores) => sheet_view.draw_scores(edit page, game)
+    none if game.phase is :photo => photo_view.draw(edit page, game)
+    none => race_view.draw(edit page, game)
   }
 
   palette.clear(edit frame)

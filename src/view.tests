@@ -146,3 +146,28 @@ test "slow motion takes three times as long, and the photo shows what it cost" {
   while player.game.phase is :racing { _ = player.wait() }
   expect player.screen().count("★★☆") == 2
 }
+
+test "the rules pause a race, and the gates can't be flipped behind them" {
+  var player = Player.new(1, :first_win)
+  player.press(" ?1")
+  expect player.screen().contains("tired of finishing last")
+  player.press(each("\r", " ", "?"))
+  expect player.screen().contains("Paused") and player.game.flips.is_empty()
+}
+
+test "winning all ten courses takes the cup, and g starts a new game" {
+  var player = Player.new(3, :first_win)
+  player.press("\t")
+  expect player.screen().contains("10 courses to go")
+  player.press("\th")
+  for _ in Level.all {
+    player.play_solution()
+    player.press("\r")
+  }
+
+  screen = player.screen()
+  expect screen.contains("Violet takes the Spectrum Cup!") and screen.contains("29 of 30 stars")
+  expect screen.contains("--seed 3")
+  player.press("g")
+  expect player.screen().contains("Course 1 of 10") and player.game.score.total() == 0
+}
