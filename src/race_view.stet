@@ -65,7 +65,7 @@ fn message(game: Game) -> Text {
   match game.phase {
     _ if game.is_replay => "This is the run that the course was made from. Press r to take over."
     :setting_up if game.hinted_gates > 0 =>
-      "» marks each color's lane in a winning run. Press h for more, or w to watch it."
+      "» marks the lanes of a winning run. Press h for the next gate, or w to watch."
     :setting_up => level.advice(game.level)
     :paused => "Paused. The gates still work."
     :racing | :photo => ""

@@ -89,6 +89,7 @@ fn draw_lane(edit frame: Frame, layout: Layout, game: Game, gate: Int, side: Sid
   texture = (if lane is :glass(_) { "░" } else { " " }).repeat(lane_length * layout.zoom)
   for color in Color.all {
     frame.put(left, row_of(side, color), texture, in_lane(lane, Style { color: :numbered(31) }))
+    frame.put(left, row_of(side, color), "┊", in_lane(lane, faint))
   }
 }
 

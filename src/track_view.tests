@@ -31,7 +31,7 @@ test "the track shows the lanes, the gates and the light" {
     "          ─────(─────────)────────────32G █░░░░░░░░░░░░░░░░░░░░░░░░░░░40░░▚",
     "          ─────(───)──────────────────20──█░░░░░░░░░░░░░░░░░░░░░░░░░░░58░░▚",
     "☼──────── 1  ▲                            2  ▼                            ▚",
-    "          █                           16                              16  ▚",
+    "          █                           16  ┊                           16  ▚",
     "          █                           16  ──────────────────────V     16  ▚",
     "            air                             air",
   ]
