@@ -16,3 +16,19 @@
 4. **The photo finish is fair.** I win exactly when the colors arrive as asked. A shared place
    isn't an order, and one tick apart isn't a tie.
 5. **Glass holds Violet back, and mirrors hold Red back.** Air treats all the colors alike.
+
+## Other rules
+- A tick lasts 125 ms, or 375 ms in slow motion. Once every color has passed the last gate it lasts
+  45 ms, and slowing or pausing no longer costs a star.
+- Violet comes last on every course if no gate is touched.
+- A tie, and the first course, have exactly one winning way to set the gates, with no flip in
+  flight. Every other course needs a flip in flight, though it may take fewer than the advice says.
+- In the generator's run, each flip in flight has a window of at least four ticks, and those flips
+  are at least four ticks apart.
+- A retry keeps the gates as they were at the start. After a replay, that's how the generator set
+  them.
+- A replay ignores the gate keys and is never a win. It counts as a hint, and a hint counts against
+  that course for the rest of the game.
+- Any course can be skipped, and each keeps its best stars. The cup needs a win on all ten.
+- Opening the rules or the scores pauses a race. On the scores, g starts a new game.
+- In a terminal that's too small, the race stands still and only quitting works.

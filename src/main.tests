@@ -36,3 +36,21 @@ test "it says so if there's no terminal" {
   Terminal.attached = false
   expect main() == 1 and Log.lines.any(line => line.contains("can't use the terminal"))
 }
+
+// On this course Green reaches gate 2 at tick 37, and Yellow at tick 41.
+test "a flip in real time wins between Green and Yellow, and loses on either side" {
+  run_as_written()
+  (tick, wins) = each((36, false), (37, true), (40, true), (41, false))
+  Env.arguments = ["--seed", "1"]
+  Stdin.after(1s, "\rnn2 ")
+  Stdin.after(1s + 125ms * tick + 60ms, "2")
+  Stdin.after(20s, "q")
+  expect main() == 0 and Stdout.out.contains("PHOTO FINISH")
+  expect Stdout.out.contains("Violet wins") == wins
+}
+
+test "a seed has to be a number" {
+  run_as_written()
+  Env.arguments = ["--seed", "violet"]
+  expect main() == 2
+}

@@ -1,6 +1,4 @@
 // Types into the built program, PROGRAM, on a terminal of its own, and checks what it draws.
-//
-// Keep this to starting, a key or two and quitting. Test whole screens with a ui.Session.
 import exec
 import net
 import settings
@@ -25,11 +23,19 @@ fn main() {
     input_permit: exec.any_input(),
   }
 
-  // To pass arguments, write "{program} ARG" in place of `program`.
   :started(child) = exec.start(program, options) else panic("it didn't start")
   terminal = Exec.stream(child, :input) else panic("it has no terminal")
   var screen = tui.Pane.new(80, 24, 0)
   wait_for(terminal, edit screen, "tired of finishing last")
+
+  // The first course is always won by flipping its one gate.
+  terminal.add("\r1 ".bytes)
+  wait_for(terminal, edit screen, "Violet wins")
+
+  // Skip to the final, which is the largest course, and watch the generator play it.
+  terminal.add("\rnnnnnnnnw".bytes)
+  wait_for(terminal, edit screen, "Course 10 of 10")
+  wait_for(terminal, edit screen, "That's how it's done")
   terminal.add("q".bytes)
 
   // Read to the end, since it can't end while the terminal's buffer is full.
