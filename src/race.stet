@@ -106,13 +106,5 @@ proof fn legs_agree(track: Track, flips: [Flip], flip: Flip, color: Color, count
   claim journey(track, flips + [flip], color).legs[..count]
     == journey(track, flips, color).legs[..count]
 
-  if count > 0 {
-    legs_agree(track, flips, flip, color, count - 1)
-    spec before = journey(track, flips, color).legs[count - 1]
-    spec after = journey(track, flips + [flip], color).legs[count - 1]
-    prove before.start == after.start
-    prove is_switched(flips + [flip], count - 1, before.start)
-      == is_switched(flips, count - 1, before.start)
-    prove before == after
-  }
+  if count > 0 { legs_agree(track, flips, flip, color, count - 1) }
 }
