@@ -37,3 +37,17 @@ test "a seed repeats its courses, and other seeds give others" {
   expect Level.final.course(1) == Level.final.course(1)
   expect Set.of(List.filled_by(20, seed => "{Level.final.course(seed).track}")).size == 20
 }
+
+test "setting the gates and leaving them wins in one way, or in none if a split is needed" (
+  seed: Int,
+  level: Level,
+) {
+  made = level.course(seed)
+  var settings: List<List<Flip>> = [[]]
+  for gate in 0..level.gates {
+    settings += settings.map(flips => flips + [Flip { time: 0, gate }])
+  }
+
+  wins = settings.count(flips => made.goal.is_met_by(arrivals(made.track, flips)))
+  expect wins == if level.challenge is :tie | :splits(0) { 1 } else { 0 }
+}
