@@ -21,9 +21,32 @@ pub type Course {
 }
   // Every course can be won.
   claim @goal.is_met_by(arrivals(@track, @solution))
+  // A player could make that run: it flips only gates that exist, and none before the clock starts.
+  claim every flip in @solution { flip.time >= 0 and 0 <= flip.gate < @track.size }
+  // Its flips are in order, and each that's made in flight comes four ticks or more after the last.
+  claim every later in 0..@solution.size {
+    every earlier in 0..later {
+      @solution[earlier].time <= @solution[later].time
+        and leaves_time(@solution[earlier], @solution[later])
+    }
+  }
+
+// Whether a person has time to make both flips. There's no hurry before the start.
+spec fn leaves_time(a: Flip, b: Flip) -> Bool {
+  (a.time == 0 and b.time == 0) or a.time + 4 <= b.time or b.time + 4 <= a.time
+}
 
 // Tries random runs until one suits. The challenge has to be possible with that many gates.
 pub fn Course.generate(edit rng: Rng, gates: GateCount, challenge: Challenge) -> Course {
+  claim result.track.size == gates and (result.goal is :tie) == (challenge is :tie)
+
+  // Violet leads every order, and comes last if no gate is touched.
+  claim if result.goal is :order(colors) { colors[0] is :violet }
+  claim every color: Color {
+    color is :violet
+      or journey(result.track, [], color).arrival < journey(result.track, [], :violet).arrival
+  }
+
   splits = if challenge is :splits(count) { count } else { 0 }
   loop {
     track: Track = List.filled_by(gates, _ => random_stage(edit rng))
@@ -58,11 +81,25 @@ fn random_stage(edit rng: Rng) -> Stage {
 // Plays the track from left to right, since a flip changes when the colors reach the later gates.
 // Returns none if the run leaves no time for one of its splits.
 fn random_run(edit rng: Rng, track: Track, splits: Int) -> List<Flip>? {
+  claim if result is some(run) {
+    (every flip in run { flip.time >= 0 and 0 <= flip.gate < track.size })
+      and every later in 0..run.size {
+        every earlier in 0..later {
+          run[earlier].time <= run[later].time and leaves_time(run[earlier], run[later])
+        }
+      }
+  }
+
   var flips = presets(track, rng.below(1 << track.size))
 
   // The colors all reach the first gate together, so it can't divide them.
   split_gates = List.filled_by(splits, _ => rng.between(1, track.size - 1))
   for gate in split_gates.sorted() {
+    invariant every flip in flips { flip.time >= 0 and 0 <= flip.gate < track.size }
+    invariant every later in 0..flips.size {
+      every earlier in 0..later { leaves_time(flips[earlier], flips[later]) }
+    }
+
     time = try rng.choice(openings(track, flips, gate))
     if flips.any(flip => (flip.time - time).abs() < reaction_time) { return none }
     flips.push(Flip { time, gate })
@@ -73,6 +110,8 @@ fn random_run(edit rng: Rng, track: Track, splits: Int) -> List<Flip>? {
 
 // The flips that switch some gates before the start. Each bit of `pattern` stands for one gate.
 fn presets(track: Track, pattern: Int) -> List<Flip> {
+  claim every flip in result { flip.time == 0 and 0 <= flip.gate < track.size }
+
   var flips = List<Flip>()
   for gate in 0..track.size {
     if ((pattern >> gate) & 1) == 1 { flips.push(Flip { time: 0, gate }) }
@@ -83,9 +122,14 @@ fn presets(track: Track, pattern: Int) -> List<Flip> {
 
 // The middle of each gap in the procession at this gate that's wide enough for a person to hit.
 fn openings(track: Track, flips: [Flip], gate: Int) -> List<Int> {
+  claim every time in result { time >= run_up }
+
   times = Color.all.map(color => journey(track, flips, color).legs[gate].start).sorted()
+  prove every time in times { time >= run_up }
   var middles = List<Int>()
   for at in 1..times.size {
+    invariant every time in middles { time >= run_up }
+
     if times[at] - times[at - 1] >= reaction_time { middles.push((times[at - 1] + times[at]) / 2) }
   }
 

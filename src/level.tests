@@ -19,15 +19,18 @@ test "Violet is last if nothing is done, and first in every order" (seed: Int, l
   }
 }
 
-test "a player may be two ticks early or one late with every split" (seed: Int, level: Level) {
+test "a player may be two ticks early or one late with each split" (seed: Int, level: Level) {
   made = level.course(seed)
-  for error in -2..=1 {
-    flips = made.solution.map(flip => {
-      if flip.time > 0 { Flip { ..flip, time: flip.time + error } } else { flip }
-    })
 
-    expect made.goal.is_met_by(arrivals(made.track, flips))
+  // Every combination, since a person can be early with one flip and late with the next.
+  var runs: List<List<Flip>> = [[]]
+  for flip in made.solution {
+    errors: List<Int> = if flip.time > 0 { [-2, -1, 0, 1] } else { [0] }
+    runs =
+      runs.flat_map(run => errors.map(error => run + [Flip { ..flip, time: flip.time + error }]))
   }
+
+  for run in runs { expect made.goal.is_met_by(arrivals(made.track, run)) }
 
   splits = made.splits()
   for at in 1..splits.size { expect splits[at].time - splits[at - 1].time >= 4 }

@@ -45,6 +45,8 @@ pub fn journey(track: Track, flips: [Flip], color: Color) -> Journey {
     leg.start == run_up + result.legs[..gate].sum(earlier => earlier.delay)
   }
 
+  claim every leg in result.legs { run_up <= leg.start < result.arrival }
+
   // It takes the bottom lane exactly if the gate was switched when it got there, and is delayed by
   // the lane that it took.
   claim every gate, leg in result.legs {
