@@ -32,6 +32,40 @@ pub type Game {
   pub readonly score: Score = Score.new(),
   pub readonly sheet: Sheet? = none,
 }
+  // The log has no flip from the future, so a gate stays as it is now until it's flipped again.
+  claim @clock >= 0 and every flip in @flips { 0 <= flip.time <= @clock }
+  claim if @phase is :setting_up { @clock == 0 and not @is_replay }
+  claim if @is_replay {
+    @flips == @course.solution.filter(flip => flip.time <= @clock)
+  }
+  // The photo is never a forecast: every color has finished by then.
+  claim if @phase is :photo {
+    every color: Color { race.journey(@course.track, @flips, color).arrival <= @clock }
+  }
+  // No move rewrites a race. It either carries the race on, or takes the flash back to the lamp.
+  claim every method { continues(old self, self) or @clock == 0 }
+  // Before the photo, only these three can take it back.
+  claim every method except [retry, watch, skip] {
+    if old @phase is not :photo { continues(old self, self) }
+  }
+  // While the player's own race goes on, nothing but a flip moves a gate.
+  claim every method except [flip, retry, watch, skip] {
+    if old @phase is not :photo and not old @is_replay { @flips == old @flips }
+  }
+
+// Whether `now` is the same race as `was`, with every lane that a color had entered left alone.
+spec fn continues(was: Game, now: Game) -> Bool {
+  now.course == was.course
+    and now.is_replay == was.is_replay
+    and now.clock >= was.clock
+    and every color: Color {
+      every gate, leg in race.journey(was.course.track, was.flips, color).legs {
+        if leg.start <= was.clock {
+          race.journey(now.course.track, now.flips, color).legs[gate] == leg
+        }
+      }
+    }
+}
 
 pub fn Game.new(seed: Int) -> Game {
   Game { seed, level: :first_win, course: Level.first_win.course(seed) }
@@ -43,7 +77,16 @@ pub fn Game.journey(self, color: Color) -> Journey { race.journey(@course.track,
 pub fn Game.arrivals(self) -> Arrivals { race.arrivals(@course.track, @flips) }
 
 // Where this gate will send the next color to reach it.
-pub fn Game.open_side(self, gate: Int) -> Side { race.side_at(@flips, gate, @clock + 1) }
+pub fn Game.open_side(self, gate: Int) -> Side {
+  claim every color: Color {
+    if race.journey(@course.track, @flips, color).legs.get(gate) is some(leg)
+        and leg.start > @clock {
+      leg.side == result
+    }
+  }
+
+  race.side_at(@flips, gate, @clock + 1)
+}
 
 pub fn Game.is_won(self) -> Bool {
   claim result
@@ -70,6 +113,7 @@ pub fn Game.flip(edit self, gate: Size) {
 
   if gate >= @course.track.size or @phase is :photo or @is_replay { return }
   @flips.push(Flip { time: @clock, gate })
+  proof race.the_same_past_gives_the_same_lanes(@course.track, old @flips, @flips, @clock)
 }
 
 pub fn Game.fire_or_pause(edit self) {
@@ -89,16 +133,29 @@ fn Game.note_slowing(edit self) {
 }
 
 pub fn Game.tick(edit self) {
+  // A color that gets to a gate on this tick goes the way that the gate was pointing.
+  claim every color: Color {
+    every gate, leg in race.journey(@course.track, @flips, color).legs {
+      if old @clock < leg.start <= @clock { leg.side == (old self).open_side(gate) }
+    }
+  }
+
   if @phase is not :racing { return }
   if @is_slow_motion { @note_slowing() }
   @clock += 1
-  if @is_replay { @follow_solution() }
+  if @is_replay { @flips = @course.solution_until(@clock) }
+  proof race.a_longer_replay_has_the_same_past(@course.solution, old @clock, @clock)
+  proof race.a_longer_replay_has_the_same_past(@course.solution, @clock, @clock)
+  proof race.the_same_past_gives_the_same_lanes(@course.track, old @flips, @flips, @clock)
   if @arrivals().all(time => time + photo_delay <= @clock) { @phase = :photo }
   if @is_won() { @score.record_win(@level, @was_slowed) }
 }
 
 // Goes back to the start, with the gates as they were set before the flash.
 pub fn Game.retry(edit self) {
+  claim @phase is :setting_up and @course == old @course
+  claim @flips == (old @flips).filter(flip => flip.time == 0)
+
   @flips.retain(flip => flip.time == 0)
   @clock = 0
   @phase = :setting_up
@@ -119,20 +176,16 @@ pub fn Game.watch(edit self) {
   @score.note_hint(@level)
   @is_replay = true
   @phase = :racing
-  @follow_solution()
-}
-
-fn Game.follow_solution(edit self) {
-  @flips = @course.solution.filter(flip => flip.time <= @clock)
+  @flips = @course.solution_until(0)
 }
 
 // Moves this many courses forward or back, if there's a course there.
 pub fn Game.skip(edit self, step: Int) {
   @level = Level.all.get(Int(@level) + step) else return
+  @retry()
   @course = @level.course(@seed)
   @flips.clear()
   @hinted_gates = 0
-  @retry()
 }
 
 // Leaves the photo, for the next course after a win or another try after a loss. The scores come

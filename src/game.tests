@@ -55,6 +55,16 @@ test "a retry keeps the gates as they were at the start" {
   expect game.open_side(0) is :bottom and game.open_side(1) is :top
 }
 
+test "a hint leaves the photo for another try, and Space doesn't" {
+  var game = Game.new(1)
+  game.play([])
+  finished = copy game
+  game.fire_or_pause()
+  expect game == finished
+  game.hint()
+  expect game.phase is :setting_up and game.clock == 0 and game.hinted_gates == 1
+}
+
 test "there's no course before the first or after the last" {
   var game = Game.new(1)
   game.skip(each(-1, 10))

@@ -110,3 +110,48 @@ proof fn legs_agree(track: Track, flips: [Flip], flip: Flip, color: Color, count
 
   if count > 0 { legs_agree(track, flips, flip, color, count - 1) }
 }
+
+// The flips that a color can have met by this time.
+pub spec fn made_before(flips: [Flip], time: Int) -> [Flip] {
+  flips.filter(flip => flip.time < time)
+}
+
+// Until a given time, a journey depends only on the flips that were made before then.
+pub proof fn the_same_past_gives_the_same_lanes(
+  track: Track,
+  a: List<Flip>,
+  b: List<Flip>,
+  time: Int,
+) {
+  require made_before(a, time) == made_before(b, time)
+
+  claim every gate: Int { side_at(a, gate, time) == side_at(b, gate, time) }
+  claim every color: Color {
+    every gate, leg in journey(track, a, color).legs {
+      if leg.start <= time { journey(track, b, color).legs[gate] == leg }
+    }
+  }
+
+  prove every gate: Int {
+    every start: Int {
+      if start <= time { is_switched(a, gate, start) == is_switched(b, gate, start) }
+    }
+  } by {
+    only_the_past_switches(a, gate, start, time)
+    only_the_past_switches(b, gate, start, time)
+  }
+}
+
+proof fn only_the_past_switches(flips: [Flip], gate: Int, start: Int, time: Int) {
+  require start <= time
+
+  claim flips.count(flip => flip.gate == gate and flip.time < start)
+    == made_before(flips, time).count(flip => flip.gate == gate and flip.time < start)
+}
+
+// A replay that has got this far has made all the same flips before then as one that's further on.
+pub proof fn a_longer_replay_has_the_same_past(flips: [Flip], until: Int, time: Int) {
+  require time <= until + 1
+
+  claim made_before(flips.filter(flip => flip.time <= until), time) == made_before(flips, time)
+}
