@@ -68,6 +68,8 @@ spec fn continues(was: Game, now: Game) -> Bool {
 }
 
 pub fn Game.new(seed: Int) -> Game {
+  claim result.phase is :setting_up and result.flips.is_empty()
+
   Game { seed, level: :first_win, course: Level.first_win.course(seed) }
 }
 
@@ -140,6 +142,10 @@ pub fn Game.tick(edit self) {
     }
   }
 
+  // Time passes only in a race, and no race lasts for 250 ticks.
+  claim @clock == old @clock + Int(old @phase is :racing)
+  claim if @phase is :racing { @clock < 250 }
+
   if @phase is not :racing { return }
   if @is_slow_motion { @note_slowing() }
   @clock += 1
@@ -181,6 +187,12 @@ pub fn Game.watch(edit self) {
 
 // Moves this many courses forward or back, if there's a course there.
 pub fn Game.skip(edit self, step: Int) {
+  claim if 0 <= Int(old @level) + step < Level.all.size {
+    Int(@level) == Int(old @level) + step and @phase is :setting_up and @flips.is_empty()
+  } else {
+    identical(self, old self)
+  }
+
   @level = Level.all.get(Int(@level) + step) else return
   @retry()
   @course = @level.course(@seed)

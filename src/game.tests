@@ -1,3 +1,5 @@
+import ./winnable
+
 fn game_at(seed: Int, level: Level) -> Game {
   var game = Game.new(seed)
   game.skip(Int(level))
@@ -18,8 +20,13 @@ fn Game.play(edit self, flips: [Flip]) {
 
 test "a player who repeats the generator's run wins" (seed: Int, level: Level) {
   var game = game_at(seed, level)
+  var twin = copy game
   game.play(game.course.solution)
   expect game.is_won()
+
+  // The player in the proof makes those same moves.
+  winnable.copy_the_generator(edit twin)
+  expect twin == game and twin.flips == game.course.solution
 }
 
 test "a player who does nothing loses, and tries the same course again" (seed: Int, level: Level) {

@@ -14,6 +14,9 @@ pub table Color | letter: Str | title: Str {
 // A lane is this many steps long, and light takes one step a tick in air.
 pub const lane_length = 16
 
+// The most ticks that any color spends in one lane.
+pub const longest_delay = 58
+
 // How dense a lane's glass is, or how many times its mirrors send each color back.
 pub type Strength = Int where 1 <= it <= 3
 
@@ -33,7 +36,7 @@ pub fn Color.detour(self) -> Int { 7 - Int(self) }
 // The ticks that this color takes to cross the lane. Glass and mirrors of one strength cancel out:
 // together they delay every color alike, which is what makes a tie possible.
 pub fn Lane.delay(self, color: Color) -> Int {
-  claim result >= lane_length
+  claim lane_length <= result <= longest_delay
 
   match self {
     :air => lane_length

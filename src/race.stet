@@ -1,7 +1,7 @@
 // How the colors cross a track. A race is just the track and a log of when its gates were flipped.
 // Each color's whole journey follows from those two, so there's no running state to drift, and the
 // same function gives the past, a forecast and the generator's trial runs.
-import ./light { Color, Lane }
+import ./light { Color, Lane, longest_delay }
 
 // The ticks from the lamp to the first gate.
 pub const run_up = 5
@@ -46,6 +46,7 @@ pub fn journey(track: Track, flips: [Flip], color: Color) -> Journey {
   }
 
   claim every leg in result.legs { run_up <= leg.start < result.arrival }
+  claim result.arrival <= run_up + track.size * longest_delay
 
   // It takes the bottom lane exactly if the gate was switched when it got there, and is delayed by
   // the lane that it took.
