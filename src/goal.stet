@@ -36,11 +36,27 @@ pub fn first_upset(order: Order, times: Arrivals) -> (Color, Color)? {
 }
 
 // The colors in the order that they finish. Those that tie are listed from Red to Violet.
-pub fn standings(times: Arrivals) -> Order { Color.all.sorted_by(color => times[Int(color)]) }
+pub fn standings(times: Arrivals) -> Order {
+  claim every color: Color { result.has(color) }
+  claim every later in 0..7 {
+    every earlier in 0..later { times[Int(result[earlier])] <= times[Int(result[later])] }
+  }
+
+  Color.all.sorted_by(color => times[Int(color)])
+}
 
 // Colors that tie share a place.
 pub fn place(times: Arrivals, color: Color) -> Int {
+  claim 1 <= result <= 7
+  claim (result == 1) == every other: Color { times[Int(color)] <= times[Int(other)] }
+
   1 + times.count(time => time < times[Int(color)])
+}
+
+// No color is placed ahead of one that it didn't beat, or level with one that it did.
+pub proof fn places_follow_the_times(times: Arrivals, a: Color, b: Color) {
+  claim (place(times, a) < place(times, b)) == (times[Int(a)] < times[Int(b)])
+  claim (place(times, a) == place(times, b)) == (times[Int(a)] == times[Int(b)])
 }
 
 // The goal that describes this finish. There's none if some colors tie and others don't.

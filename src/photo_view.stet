@@ -51,14 +51,12 @@ fn draw_photo(edit frame: Frame, times: Arrivals) {
 
   palette.put_centered(edit frame, photo_row - 1, " PHOTO FINISH ", bright)
 
-  order = goal.standings(times)
-  best = times[Int(order[0])]
-  spread = times[Int(order[order.size - 1])] - best
+  spots = photo_spots(times)
   for color in Color.all {
-    (row, gap) = (photo_row + Int(color), times[Int(color)] - best)
-    nose = line_column - columns_behind(gap, spread)
+    row = photo_row + Int(color)
+    Spot { gap, nose } = spots[Int(color)]
     frame.put(line_column, row, "▚", bright)
-    if spread == 0 {
+    if spots.all(spot => spot.gap == 0) {
       // In a perfect tie, the colors add up to white light again.
       frame.put(4, row, streak + "━".repeat(10), ink(color))
       frame.append("░░░▒▒▒▓▓▓" + "█".repeat(37), bright)
@@ -69,6 +67,37 @@ fn draw_photo(edit frame: Frame, times: Arrivals) {
     frame.put(nose - 3, row, " {color.letter} ", filled(ink(color)))
     if gap > 0 { frame.put(line_column + 2, row, "+{gap}", ink(color)) }
   }
+}
+
+// Where the photo catches a color: the ticks that it's behind the winner, and the column that it
+// has reached.
+data Spot { gap: Int, nose: Int }
+
+// Each color's spot, from Red to Violet.
+fn photo_spots(times: Arrivals) -> List<Spot> {
+  claim result.size == 7
+  claim every at, spot in result { times.min() == times[at] - spot.gap }
+
+  // Only a winner touches the line, nobody is out of the picture, and no color is shown ahead of
+  // one that it didn't beat.
+  claim every spot in result {
+    (spot.nose == line_column) == (spot.gap == 0)
+      and line_column - photo_span <= spot.nose <= line_column
+  }
+
+  claim every a in 0..7 {
+    every b in 0..7 {
+      if result[a].nose > result[b].nose { times[a] < times[b] }
+    }
+  }
+
+  order = goal.standings(times)
+  best = times[Int(order[0])]
+  spread = times[Int(order[order.size - 1])] - best
+  times.map(time => Spot {
+    gap: time - best,
+    nose: line_column - columns_behind(time - best, spread),
+  })
 }
 
 // This rounds up, so that only a winner touches the line.
