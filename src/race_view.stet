@@ -43,13 +43,25 @@ pub fn draw_header(edit frame: Frame, game: Game) {
 
 // Draws the colors in their order of arrival, to be compared with the goal above.
 pub fn draw_finish(edit frame: Frame, row: Int, times: Arrivals) {
+  draw_chips(edit frame, row, finish_chips(times))
+}
+
+fn finish_chips(times: Arrivals) -> List<(Str, Color)> {
+  // Every color is listed, and each sign is true: "›" for a lead, and "=" for a shared place.
+  claim result.size == 7 and every color: Color {
+    any chip in result { chip.1 == color }
+  }
+
+  claim every at in 1..7 {
+    (result[at].0 == "›" and times[Int(result[at - 1].1)] < times[Int(result[at].1)])
+      or (result[at].0 == "=" and times[Int(result[at - 1].1)] == times[Int(result[at].1)])
+  }
+
   order = goal.standings(times)
-  chips = List.filled_by(order.size, at => {
+  List.filled_by(order.size, at => {
     is_tied = at > 0 and times[Int(order[at])] == times[Int(order[at - 1])]
     (if is_tied { "=" } else { "›" }, order[at])
   })
-
-  draw_chips(edit frame, row, chips)
 }
 
 // Each color comes with the sign that joins it to the one before.

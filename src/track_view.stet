@@ -115,6 +115,13 @@ fn draw_delays(edit frame: Frame, layout: Layout, game: Game, gate: Int, side: S
 
 // A gate is a shutter across the lane that's closed, with its key beside it.
 fn draw_gate(edit frame: Frame, layout: Layout, game: Game, gate: Int) {
+  // The shutter is never across the lane that the next color will take, and the arrow points there.
+  claim before Frame.put(_, _, row, text, _) {
+    (if text == "█" { (row > middle_row) == (game.open_side(gate) is :top) })
+      and (if text == "▲" { game.open_side(gate) is :top })
+      and (if text == "▼" { game.open_side(gate) is :bottom })
+  }
+
   column = layout.gate_column(gate)
   (closed, arrow) = if game.open_side(gate) is :top { (Side.bottom, "▲") } else { (Side.top, "▼") }
   for color in Color.all { frame.put(column, row_of(closed, color), "█", plain) }

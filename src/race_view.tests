@@ -1,0 +1,138 @@
+import ./screens { Steps, finish_text, letters, place_text, squeezed }
+
+fn screen_of(game: Game) -> List<Text> {
+  var frame = Frame.new((80, 24))
+  draw(edit frame, game)
+  screens.rows_of(frame)
+}
+
+// The column of each gate, going by its key on the middle row, and then that of the finish line.
+fn posts(rows: [Text]) -> List<Int> {
+  cells = rows[12].char_list()
+  ['1', '2', '3', '4', '▚'].filter_map(mark => cells.find(mark))
+}
+
+// A color has one row in the top lanes, and one in the bottom lanes.
+fn lane_row(side: race.Side, color: Int) -> Int {
+  color + if side is :top { 5 } else { 13 }
+}
+
+fn other(side: race.Side) -> race.Side {
+  if side is :top { :bottom } else { :top }
+}
+
+// Reads a gate's arrow, and checks that its shutter agrees.
+fn shown_side(rows: [Text], gate: Int) -> race.Side {
+  column = posts(rows)[gate]
+  arrow = rows[12].char_list()[column + 3]
+  expect arrow is '▲' | '▼'
+  side: race.Side = if arrow == '▲' { :top } else { :bottom }
+  for color in 0..7 {
+    expect rows[lane_row(side, color)].char_list()[column] != '█'
+
+    // A color that has just got in is drawn over the shutter.
+    expect ['█', letters[color]].has(rows[lane_row(other(side), color)].char_list()[column])
+  }
+
+  side
+}
+
+// Checks that every color which reaches a gate on the next tick is then drawn in the lane that the
+// screen showed open.
+fn tick_and_watch_the_gates(edit game: Game) {
+  var entering = List<(Int, Int)>()
+  for color in Color.all {
+    gate = game.journey(color).legs.find_where(leg => leg.start == game.clock + 1) else continue
+    entering.push((Int(color), gate))
+  }
+
+  if entering.is_empty() { return game.tick() }
+  earlier = screen_of(game)
+  game.tick()
+  later = screen_of(game)
+  for (color, gate) in entering {
+    side = shown_side(earlier, gate)
+    expect later[lane_row(side, color)].char_list()[posts(later)[gate]] == letters[color]
+    expect not later[lane_row(other(side), color)].char_list().has(letters[color])
+  }
+}
+
+test "each color takes the lane that the screen showed open" (
+  seed: Int,
+  level: Level,
+  steps: Steps,
+) {
+  var game = screens.race_after(seed, level, [])
+  for (wait, gate) in steps {
+    for _ in 0..wait { tick_and_watch_the_gates(edit game) }
+    game.flip(gate)
+  }
+
+  while game.phase is :racing { tick_and_watch_the_gates(edit game) }
+  expect game.phase is :photo
+}
+
+test "so it does in a replay" {
+  var game = screens.race_after(1, each(Level.flip_back, :final), [])
+  game.watch()
+  while game.phase is :racing { tick_and_watch_the_gates(edit game) }
+  expect game.flips == game.course.solution
+}
+
+test "each lane shows the delays that it adds" (seed: Int, level: Level) {
+  game = screens.race_after(seed, level, [])
+  rows = screen_of(game)
+  columns = posts(rows)
+  for gate, stage in game.course.track {
+    for (side, lane) in [(race.Side.top, stage.top), (race.Side.bottom, stage.bottom)] {
+      for color in Color.all {
+        cells = rows[lane_row(side, Int(color))].char_list()[columns[gate]..columns[gate + 1]]
+        expect cells.filter(cell => cell.is_digit()).map(cell => "{cell}").join("")
+          == "{lane.delay(color)}"
+      }
+    }
+  }
+}
+
+test "the forecast is how the race then ends" (seed: Int, level: Level, steps: Steps) {
+  var game = screens.race_after(seed, level, steps)
+  forecast = squeezed(screen_of(game)[2])
+  while game.phase is :racing { game.tick() }
+  finish = finish_text(game.arrivals())
+  expect forecast == "Heading for {finish}" + if game.is_won() { " ✓ on course" } else { "" }
+}
+
+// What's written beyond the finish line for each color, in either of its rows.
+fn shown_places(game: Game) -> List<Text> {
+  rows = screen_of(game)
+  line = posts(rows)[game.course.track.size]
+  List.filled_by(7, color => {
+    cells = race.Side.all.flat_map(side => rows[lane_row(side, color)].char_list()[line + 1..])
+    squeezed(cells.map(cell => "{cell}").join(""))
+  })
+}
+
+test "a color gets its final place as it finishes, and no sooner" (
+  seed: Int,
+  level: Level,
+  steps: Steps,
+) {
+  var game = screens.race_after(seed, level, steps)
+  times = game.arrivals()
+  while game.phase is :racing {
+    if times.has(game.clock) or times.has(game.clock + 1) {
+      for color, shown in shown_places(game) {
+        expect shown == if times[color] <= game.clock { place_text(times, color) } else { "" }
+      }
+    }
+
+    game.tick()
+  }
+}
+
+test "a shared place is shown as one, in the forecast and at the line" {
+  var game = screens.race_after(2, :first_split, [(33, 1)])
+  expect squeezed(screen_of(game)[2]) == "Heading for R › O = Y › G › B › I › V"
+  while game.clock < 85 { game.tick() }
+  expect shown_places(game) == ["1st", "2nd", "2nd", "4th", "", "", ""]
+}
