@@ -20,7 +20,9 @@ pub fn random_seed() -> Int { Random.below(1_000_000) }
 // This runs again after every key or timer, so change the state only inside a handler.
 pub fn show(edit game: Game) {
   ui.with_size((columns, rows) => {
-    // The race stands still while it can't be seen.
+    // The race stands still while it can't be seen, and no key changes the game.
+    claim if columns < 80 or rows < 24 { identical(game, old game) }
+
     if columns < palette.columns or rows < palette.rows {
       ui.text(
         "Let Violet Win needs {palette.columns} columns and {palette.rows} rows. Enlarge the terminal, or press q to quit."

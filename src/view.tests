@@ -70,6 +70,68 @@ test "the race waits while the terminal is too small" {
   expect player.game.clock == 0 and player.session.has_quit()
 }
 
+// Every key that types a character, and Enter, Tab and Escape.
+fn every_key() -> List<Text> {
+  List.filled_by(95, at => "{Char(u8(' ' + at))}") + ["\r", "\t", "\x1b"]
+}
+
+// A game on each of its screens, and in each state of a race.
+fn Player.anywhere() -> Player {
+  var player = Player.new(1, :middle_split)
+  (keys, ticks) = each(("", 0), ("1 ", 3), ("1  ", 0), ("w", 3), (" ", 250), (" ?", 0), (" \t", 0))
+  player.press(keys)
+  for _ in 0..ticks { player.game.tick() }
+  player
+}
+
+test "only quitting works while the terminal is too small" {
+  var player = Player.anywhere()
+  (was, screen) = (copy player.game, player.screen())
+  player.session.resize(each((79, 24), (80, 23), (200, 1), (1, 60)))
+  _ = player.screen()
+  for key in every_key().filter(key => key.lower_ascii() != "q") {
+    player.session.advance(1s)
+    player.press(key)
+    expect player.game == was and not player.session.has_quit()
+  }
+
+  // Nor were the keys or the ticks saved up for later.
+  player.session.resize((80, 24))
+  expect player.screen() == screen and player.game == was
+
+  player.session.resize((79, 23))
+  player.press("q")
+  expect player.session.has_quit()
+}
+
+test "a sheet holds the race still, and takes only its own keys" {
+  var player = Player.new(1, :middle_split)
+  (opener, own_keys) = each(("?", "\r\t\x1b ?q"), ("\t", "\r\t\x1b ?qg"))
+  player.press(each(" ", "w") + opener)
+  was = copy player.game
+  expect was.phase is :paused and was.sheet is not none
+  for key in every_key().filter(key => not own_keys.contains(key.lower_ascii())) {
+    player.session.advance(1s)
+    player.press(key)
+    expect player.game == was
+  }
+}
+
+test "each digit flips its own gate at the present tick, and no other key flips one" {
+  var player = Player.new(1, :final)
+  player.press(" ")
+  for _ in 0..3 { _ = player.wait() }
+  racing = copy player.game
+  for key in every_key().filter(key => not "wWqQ".contains(key)) {
+    player.game = racing
+    player.press(key)
+    expect player.game.flips == match key.to_int() {
+      some(digit) if 1 <= digit <= 4 => [race.Flip { time: 3, gate: digit - 1 }]
+      else => []
+    }
+  }
+}
+
 test "each level's advice fits on the screen" {
   chosen = each(Level.all)
   expect Player.new(1, chosen).screen().contains(level.advice(chosen))
