@@ -52,6 +52,20 @@ pub type Game {
   claim every method except [flip, retry, watch, skip] {
     if old @phase is not :photo and not old @is_replay { @flips == old @flips }
   }
+  // Help that's showing has been counted, and a hint is never forgotten.
+  claim if @is_replay or @hinted_gates > 0 { @score.hinted.has(@level) }
+  claim every method {
+    every level: Level {
+      if (old @score).hinted.has(level) { @score.hinted.has(level) }
+    }
+  }
+  // Stars are never lost, and are gained only by a win on that course.
+  claim every method {
+    every level: Level {
+      @score.stars(level) == (old @score).stars(level)
+        or (@score.stars(level) > (old @score).stars(level) and level == @level and @is_won())
+    }
+  }
 
 // Whether `now` is the same race as `was`, with every lane that a color had entered left alone.
 spec fn continues(was: Game, now: Game) -> Bool {
@@ -146,6 +160,11 @@ pub fn Game.tick(edit self) {
   claim @clock == old @clock + Int(old @phase is :racing)
   claim if @phase is :racing { @clock < 250 }
 
+  // The tick that ends in a win pays for it.
+  claim if old @phase is :racing and @is_won() {
+    @score.stars(@level) == max((old @score).stars(@level), @score.prize(@level, @was_slowed))
+  }
+
   if @phase is not :racing { return }
   if @is_slow_motion { @note_slowing() }
   @clock += 1
@@ -193,8 +212,9 @@ pub fn Game.skip(edit self, step: Int) {
     identical(self, old self)
   }
 
-  @level = Level.all.get(Int(@level) + step) else return
+  level = Level.all.get(Int(@level) + step) else return
   @retry()
+  @level = level
   @course = @level.course(@seed)
   @flips.clear()
   @hinted_gates = 0

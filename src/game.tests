@@ -140,6 +140,32 @@ test "a hint or a replay costs one star, and slow motion or a pause another" {
   expect game.score.total() == 3 - Int(help != "none") - Int(easing != "none")
 }
 
+// On this course Red is the last to reach the last gate, at tick 49.
+test "a pause or slow motion is free once the race is decided, and not a tick sooner" {
+  var game = game_at(1, :first_split)
+  (eased_at, stars) = each((48, 2), (49, 3))
+  game.flip(1)
+  game.fire_or_pause()
+  while game.phase is :racing {
+    if game.clock == 39 { game.flip(1) }
+    if game.clock == eased_at {
+      match each("slow", "pause", "sheet") {
+        "slow" => game.toggle_slow_motion()
+        "pause" => for _ in 0..2 { game.fire_or_pause() }
+        else => {
+          game.open(:rules)
+          game.close_sheet()
+          game.fire_or_pause()
+        }
+      }
+    }
+
+    game.tick()
+  }
+
+  expect game.score.stars(:first_split) == stars
+}
+
 test "a pause is free once the race is decided" {
   var game = Game.new(1)
   game.flip(0)

@@ -5,7 +5,7 @@ pub const max_stars = 3
 
 pub type Stars = Int where 0 <= it <= max_stars
 
-pub type Score { best: Map<Level, Stars> = Map(), hinted: Set<Level> = Set() }
+pub type Score { best: Map<Level, Stars> = Map(), pub readonly hinted: Set<Level> = Set() }
 
 pub fn Score.new() -> Score { Score {} }
 
@@ -19,6 +19,8 @@ pub fn Score.note_hint(edit self, level: Level) { @hinted.add(level) }
 // What a win is worth: one star, one more without hints, and one more at full speed.
 pub fn Score.prize(self, level: Level, was_slowed: Bool) -> Stars {
   claim result >= 1
+  claim (result == 3) == (not @hinted.has(level) and not was_slowed)
+  claim (result == 1) == (@hinted.has(level) and was_slowed)
 
   1 + Int(not @hinted.has(level)) + Int(not was_slowed)
 }
@@ -26,6 +28,8 @@ pub fn Score.prize(self, level: Level, was_slowed: Bool) -> Stars {
 pub fn Score.record_win(edit self, level: Level, was_slowed: Bool) {
   // Racing again never costs a star.
   claim every other: Level { @stars(other) >= (old self).stars(other) }
+  claim @stars(level) == max((old self).stars(level), @prize(level, was_slowed))
+  claim every other: Level { other == level or @stars(other) == (old self).stars(other) }
 
   @best[level] = max(@stars(level), @prize(level, was_slowed))
 }

@@ -56,8 +56,21 @@ test "the forecast follows the gates" {
 
 test "the race hurries once every color has passed the last gate" {
   var player = Player.new(1, :first_win)
+  (keys, ms) = each((" ", 125), ("s ", 375))
+  player.press(keys)
+  expect List.filled_by(7, _ => player.wait().ms()) == [ms, ms, ms, ms, ms, 45, 45]
+}
+
+test "flicking slow motion on and off between ticks doesn't hold the clock back" {
+  var player = Player.new(1, :final)
   player.press(" ")
-  expect List.filled_by(7, _ => player.wait().ms()) == [125, 125, 125, 125, 125, 45, 45]
+  for _ in 0..40 {
+    player.press("ss")
+    player.session.advance(25ms)
+    _ = player.screen()
+  }
+
+  expect player.game.clock == 8
 }
 
 test "the race waits while the terminal is too small" {
@@ -232,4 +245,23 @@ test "winning all ten courses takes the cup, and g starts a new game" {
   expect screen.contains("--seed 3")
   player.press("g")
   expect player.screen().contains("Course 1 of 10") and player.game.score.total() == 0
+}
+
+test "the cup needs a win on every course, and the scores list each one's stars" {
+  var player = Player.new(3, :first_win)
+  (skipped, headline) = each((some(4), "1 course to go"), (none, "Violet is ultra."))
+  for at in 0..10 {
+    if at == skipped {
+      player.press("n")
+    } else {
+      player.play_solution()
+      player.press("\r")
+    }
+  }
+
+  screen = player.screen()
+  expect screen.contains(headline)
+  for at, line in screen.lines()[5..15] {
+    expect line.ends_with(if at == skipped { "☆☆☆" } else { "★★★" })
+  }
 }
