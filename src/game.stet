@@ -59,6 +59,11 @@ pub type Game {
       if (old @score).hinted.has(level) { @score.hinted.has(level) }
     }
   }
+  // Each race begins unslowed, and once it has been slowed it stays so.
+  claim if @phase is :setting_up { not @was_slowed }
+  claim every method {
+    if old @was_slowed { @was_slowed or @clock == 0 }
+  }
   // Stars are never lost, and are gained only by a win on that course.
   claim every method {
     every level: Level {
@@ -145,6 +150,8 @@ pub fn Game.fire_or_pause(edit self) {
 pub fn Game.toggle_slow_motion(edit self) { @is_slow_motion = not @is_slow_motion }
 
 fn Game.note_slowing(edit self) {
+  proved require @phase is :racing | :paused
+
   if not @is_decided() { @was_slowed = true }
 }
 

@@ -136,3 +136,38 @@ test "a shared place is shown as one, in the forecast and at the line" {
   while game.clock < 85 { game.tick() }
   expect shown_places(game) == ["1st", "2nd", "2nd", "4th", "", "", ""]
 }
+
+test "a color and its trail are only in the lanes that it took" (
+  seed: Int,
+  level: Level,
+  steps: Steps,
+) {
+  game = screens.race_after(seed, level, steps)
+  rows = screen_of(game)
+  columns = posts(rows)
+  for color in Color.all {
+    for gate, leg in game.journey(color).legs {
+      for side in race.Side.all {
+        cells = rows[lane_row(side, Int(color))].char_list()[columns[gate]..columns[gate + 1]]
+        has_entered = side == leg.side and leg.start <= game.clock
+        has_left = has_entered and leg.start + leg.delay <= game.clock
+        expect cells.has(letters[Int(color)]) == (has_entered and not has_left)
+        if has_left or not has_entered { expect cells.has('─') == has_left }
+      }
+    }
+  }
+}
+
+test "each letter is in its own color, and the open lane's name is lit" {
+  var frame = Frame.new((80, 24))
+  draw(edit frame, screens.race_after(1, :first_split, [(0, 1), (36, 3)]))
+  rows = frame.runs()
+  for color in Color.all {
+    // It's in the goal, in the forecast and on the track.
+    runs = rows.flat_map(row => row.filter(run => run.text.trim() == color.letter))
+    expect runs.map(run => run.style.color) == List.filled(3, palette.hue(color))
+  }
+
+  lit = [4, 20].map(row => rows[row].filter(run => run.style == bright).map(run => run.text))
+  expect lit == [["mirrors ×2"], ["air"]]
+}

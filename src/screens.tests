@@ -4,7 +4,7 @@ import ./game { Game }
 import ./level { Level }
 import ./race { Arrivals }
 
-// Each step waits for some ticks and then flips a gate, which may not exist.
+// Each step waits for some ticks and then flips a gate, which the course may not have.
 pub type Wait = Int where 0 <= it <= 40
 pub type GateKey = Size where it < 4
 pub type Steps = List<(Wait, GateKey)> where it.size <= 10
