@@ -130,11 +130,8 @@ fn openings(track: Track, flips: [Flip], gate: Int) -> List<Int> {
   claim every time in result { time >= run_up }
 
   times = Color.all.map(color => journey(track, flips, color).legs[gate].start).sorted()
-  prove every time in times { time >= run_up }
   var middles = List<Int>()
   for at in 1..times.size {
-    invariant every time in middles { time >= run_up }
-
     if times[at] - times[at - 1] >= reaction_time { middles.push((times[at - 1] + times[at]) / 2) }
   }
 

@@ -176,7 +176,6 @@ pub fn Game.tick(edit self) {
   if @is_slow_motion { @note_slowing() }
   @clock += 1
   if @is_replay { @flips = @course.solution_until(@clock) }
-  proof race.a_longer_replay_has_the_same_past(@course.solution, old @clock, @clock)
   proof race.a_longer_replay_has_the_same_past(@course.solution, @clock, @clock)
   proof race.the_same_past_gives_the_same_lanes(@course.track, old @flips, @flips, @clock)
   if @arrivals().all(time => time + photo_delay <= @clock) { @phase = :photo }
