@@ -165,7 +165,7 @@ pub fn Game.tick(edit self) {
 
   // Time passes only in a race, and no race lasts for 250 ticks.
   claim @clock == old @clock + Int(old @phase is :racing)
-  claim if @phase is :racing { @clock < 250 }
+  claim if old @phase is :racing { @phase is :photo or (@phase is :racing and @clock < 250) }
 
   // The tick that ends in a win pays for it.
   claim if old @phase is :racing and @is_won() {
