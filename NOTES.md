@@ -25,10 +25,13 @@
   flight. Every other course needs a flip in flight, though it may take fewer than the advice says.
 - In the generator's run, each flip in flight has a window of at least four ticks, and those flips
   are at least four ticks apart.
-- A retry keeps the gates as they were at the start. After a replay, that's how the generator set
-  them.
+- A retry keeps the gates as they were at the start, which lasts until the first tick. After a
+  replay, that's how the generator set them.
 - A replay ignores the gate keys and is never a win. It counts as a hint, and a hint counts against
   that course for the rest of the game.
 - Any course can be skipped, and each keeps its best stars. The cup needs a win on all ten.
 - Opening the rules or the scores pauses a race. On the scores, g starts a new game.
-- In a terminal that's too small, the race stands still and only quitting works.
+- In a terminal that's too small, the race stands still and only quitting works. That doesn't count
+  as a pause, so it costs no star.
+- The photo is scaled to fit. If the last color is over 120 ticks behind, two that finished close
+  together may be drawn level, and only their gaps and places tell them apart.
