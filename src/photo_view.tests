@@ -117,3 +117,18 @@ test "a perfect tie is white light, with all seven first" {
     expect squeezed(rows[14 + color]).starts_with("1st {names[color]} ")
   }
 }
+
+test "a narrow lead shows in a field that's strung far out" {
+  var game = screens.race_after(13, :final, [(0, 0), (0, 1), (0, 2)])
+  for time in [133, 149] {
+    while game.clock < time { game.tick() }
+    game.flip(3)
+  }
+
+  expect game.arrivals() == [223, 177, 179, 157, 135, 113, 91]
+
+  rows = photo_of(game)
+  orange = rows[6].char_list().find('O') else panic("Orange is out of the picture")
+  yellow = rows[7].char_list().find('Y') else panic("Yellow is out of the picture")
+  expect orange > yellow
+}
