@@ -78,17 +78,15 @@ fn photo_spots(times: Arrivals) -> List<Spot> {
   claim result.size == 7
   claim every at, spot in result { times.min() == times[at] - spot.gap }
 
-  // Only a winner touches the line, nobody is out of the picture, and no color is shown ahead of
-  // one that it didn't beat.
+  // Only a winner touches the line, nobody is out of the picture, and a color is shown ahead of
+  // another exactly if it beat it.
   claim every spot in result {
     (spot.nose == line_column) == (spot.gap == 0)
       and line_column - photo_span <= spot.nose <= line_column
   }
 
   claim every a in 0..7 {
-    every b in 0..7 {
-      if result[a].nose > result[b].nose { times[a] < times[b] }
-    }
+    every b in 0..7 { (result[a].nose > result[b].nose) == (times[a] < times[b]) }
   }
 
   order = goal.standings(times)

@@ -44,12 +44,10 @@ test "the picture shows who was ahead, and by how much" (seed: Int, level: Level
     columns.push(column)
   }
 
-  // Two ticks are less than a column only if the field is more than 120 ticks long.
-  is_crowded = times.any(time => time > best + 120)
   for a in 0..7 {
     for b in 0..7 {
       if times[a] == times[b] { expect columns[a] == columns[b] }
-      if times[a] < times[b] { expect columns[a] >= columns[b] + Int(not is_crowded) }
+      if times[a] < times[b] { expect columns[a] > columns[b] }
     }
   }
 }
