@@ -33,5 +33,4 @@
 - Opening the rules or the scores pauses a race. On the scores, g starts a new game.
 - In a terminal that's too small, the race stands still and only quitting works. That doesn't count
   as a pause, so it costs no star.
-- The photo is scaled to fit. If the last color is over 120 ticks behind, two that finished close
-  together may be drawn level, and only their gaps and places tell them apart.
+- The photo is scaled to fit, and each lead is drawn a column longer, so that the narrowest shows.

@@ -14,8 +14,12 @@ const photo_row = 5
 const line_column = 70
 const results_row = 14
 
-// How far left of the line the last color may be drawn, and the most columns that one tick takes.
+// How far left of the line the last color may be drawn.
 const photo_span = 60
+
+// Each of the six leads that a finish can have gets a column of its own, so that the narrowest
+// still shows. The rest of the span is to scale, with at most this many columns for a tick.
+const scaled_span = photo_span - 6
 const max_columns_per_tick = 3
 
 const streak = "┄┄┄───━━━━"
@@ -92,15 +96,40 @@ fn photo_spots(times: Arrivals) -> List<Spot> {
   order = goal.standings(times)
   best = times[Int(order[0])]
   spread = times[Int(order[order.size - 1])] - best
-  times.map(time => Spot {
-    gap: time - best,
-    nose: line_column - columns_behind(time - best, spread),
+  scaled = times.map(time => columns_behind(time - best, spread))
+  prove every a in 0..7 {
+    every b in 0..7 {
+      if times[a] <= times[b] { scaled[a] <= scaled[b] }
+    }
+  }
+
+  leads = leads_ahead(times)
+  List.filled_by(times.size, at => Spot {
+    gap: times[at] - best,
+    nose: line_column - scaled[at] - leads[at],
   })
 }
 
-// This rounds up, so that only a winner touches the line.
+// A gap drawn to scale, rounded up.
 fn columns_behind(gap: Int, spread: Int) -> Int {
-  (gap * photo_span).ceil_div(max(spread, photo_span / max_columns_per_tick))
+  claim if 0 <= gap <= spread { 0 <= result <= scaled_span and (result == 0) == (gap == 0) }
+
+  (gap * scaled_span).ceil_div(max(spread, scaled_span / max_columns_per_tick))
+}
+
+// For each color, how many different times are better than its own.
+fn leads_ahead(times: Arrivals) -> List<Int> {
+  claim result.size == 7
+  claim every a in 0..7 {
+    0 <= result[a] <= 6 and (result[a] == 0) == (times.min() == times[a])
+  }
+
+  claim every a in 0..7 {
+    every b in 0..7 { (result[a] < result[b]) == (times[a] < times[b]) }
+  }
+
+  different = Set.of(times).keys()
+  times.map(time => different.count(other => other < time))
 }
 
 fn draw_result(edit frame: Frame, row: Int, game: Game, color: Color) {

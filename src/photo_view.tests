@@ -94,10 +94,10 @@ test "colors that tie are level in the photo, and share a place" {
   expect squeezed(rows[2]) == "Finished R › O = Y › G › B › I › V"
   expect [5, 6, 7, 8, 11].map(row => rows[row].trim_end()) == [
     "                                                         ┄┄┄───━━━━ R ▚",
-    "                                                      ┄┄┄───━━━━ O    ▚ +2",
-    "                                                      ┄┄┄───━━━━ Y    ▚ +2",
-    "                                        ┄┄┄───━━━━ G                  ▚ +14",
-    "───━━━━ V                                                             ▚ +50",
+    "                                                     ┄┄┄───━━━━ O     ▚ +2",
+    "                                                     ┄┄┄───━━━━ Y     ▚ +2",
+    "                                       ┄┄┄───━━━━ G                   ▚ +14",
+    "┄───━━━━ V                                                            ▚ +50",
   ]
 
   expect rows[14..18].map(row => row.words().list()[..2].join(" "))
