@@ -265,3 +265,17 @@ test "the cup needs a win on every course, and the scores list each one's stars"
     expect line.ends_with(if at == skipped { "☆☆☆" } else { "★★★" })
   }
 }
+
+test "once every gate is hinted, no screen offers another hint" {
+  var player = Player.new(1, :first_win)
+  (keys, ticks) = each(("h", 0), ("h ", 3), ("h ", 250))
+  player.press(keys)
+  for _ in 0..ticks { player.game.tick() }
+  expect not player.screen().contains("h hint") and not player.screen().contains("next gate")
+}
+
+test "a replay doesn't offer to flip the gates" {
+  var player = Player.new(1, :first_split)
+  player.press("w")
+  expect not player.screen().contains("flip")
+}
