@@ -1,4 +1,5 @@
 import ./level { Level }
+import ./winnable
 
 // A game on a screen with no terminal.
 type Player { game: Game, session: ui.Session }
@@ -278,4 +279,77 @@ test "a replay doesn't offer to flip the gates" {
   var player = Player.new(1, :first_split)
   player.press("w")
   expect not player.screen().contains("flip")
+}
+
+// Whether the key that turned `was` into `now` did what this label says.
+fn did_as_labeled(label: Str, was: Game, now: Player) -> Bool {
+  game = now.game
+  match label {
+    "flip" => game.flips.size == was.flips.size + 1
+    "fire" | "go" => was.phase is not :racing and game.phase is :racing
+    "pause" => was.phase is :racing and game.phase is :paused
+    "retry" | "try again" | "race again" => game.phase is :setting_up and game.level == was.level
+    "carry on" => Int(game.level) == Int(was.level) + 1 or game.sheet is some(:scores)
+    "slow" => game.is_slow_motion
+    "full speed" => not game.is_slow_motion
+    "hint" => game.hinted_gates == was.hinted_gates + 1
+    "hide hints" => was.hinted_gates > 0 and game.hinted_gates == 0
+    "watch a winning run" => game.is_replay and game.phase is :racing
+    "help" => game.sheet is some(:rules)
+    "play" | "back to the track" => game.sheet is none
+    "new game" => game == Game.new(game.seed)
+    "quit" => now.session.has_quit()
+    else => panic("this test doesn't know what {label} should do")
+  }
+}
+
+// The keys that a name on the last row stands for.
+fn keys_named(name: Str) -> List<Text> {
+  if name.strip_prefix("1-")?.to_int() is some(last) {
+    return List.filled_by(last, at => "{at + 1}")
+  }
+
+  match name {
+    "Space" => [" "]
+    "Enter" => ["\r"]
+    else => [name]
+  }
+}
+
+type Move = flip | space | enter | hint | watch | slow | rules | scores | finish | win
+type Moves = List<Move> where it.size <= 8
+
+fn Player.make(edit self, move: Move) {
+  match move {
+    :flip => @press("1")
+    :space => @press(" ")
+    :enter => @press("\r")
+    :hint => @press("h")
+    :watch => @press("w")
+    :slow => @press("s")
+    :rules => @press("?")
+    :scores => @press("\t")
+    :finish => while @game.phase is :racing { @game.tick() }
+    :win => if @game.sheet is none and @game.phase is :setting_up and @game.flips.is_empty() {
+      winnable.copy_the_generator(edit @game)
+    }
+  }
+}
+
+test "every key that a screen offers does what the screen says" (level: Level, moves: Moves) {
+  var player = Player.new(1, level)
+  for move in moves { player.make(move) }
+
+  (was, screen) = (copy player.game, player.screen())
+  var offers = screen.lines()[23].trim().split_text("  ").map(offer => Text(offer))
+  if screen.contains("h for the next gate") { offers.push("h hint") }
+  if screen.contains("h to hide") { offers.push("h hide hints") }
+  for offer in offers {
+    (name, some(label)) = offer.cut(' ') else panic("{offer} has no label")
+    for key in keys_named(name) {
+      var trial = Player { game: was, session: ui.Session.new((80, 24)) }
+      trial.press(key)
+      expect did_as_labeled(label, was, trial)
+    }
+  }
 }
