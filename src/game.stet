@@ -194,6 +194,8 @@ pub fn Game.retry(edit self) {
   @was_slowed = false
 }
 
+pub fn Game.is_fully_hinted(self) -> Bool { @hinted_gates == @course.track.size }
+
 // Shows the way through one more gate, or hides the hints once they're all showing.
 pub fn Game.hint(edit self) {
   if @phase is :photo { @retry() }

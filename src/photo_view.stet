@@ -173,5 +173,5 @@ fn keys(game: Game) -> List<(Text, Str)> {
     return [("Enter", "carry on"), ("r", "race again"), ("q", "quit")]
   }
 
-  [("Enter", "try again"), ("h", "hint"), ("w", "watch a winning run"), ("q", "quit")]
+  [("Enter", "try again"), race_view.hint_key(game), ("w", "watch a winning run"), ("q", "quit")]
 }

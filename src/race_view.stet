@@ -76,6 +76,8 @@ fn draw_chips(edit frame: Frame, row: Int, chips: [(Str, Color)]) {
 fn message(game: Game) -> Text {
   match game.phase {
     _ if game.is_replay => "This is the run that the course was made from. Press r to take over."
+    :setting_up if game.is_fully_hinted() =>
+      "» marks the lanes of a winning run. Press h to hide them, or w to watch."
     :setting_up if game.hinted_gates > 0 =>
       "» marks the lanes of a winning run. Press h for the next gate, or w to watch."
     :setting_up => level.advice(game.level)
@@ -94,13 +96,21 @@ fn keys(game: Game) -> List<(Text, Str)> {
     "pause"
   }
 
-  [
-    (if gates == 1 { "1" } else { "1-{gates}" }, "flip"),
+  var offers = List<(Text, Str)>()
+  if not game.is_replay {
+    offers.push((if gates == 1 { "1" } else { "1-{gates}" }, "flip"))
+  }
+
+  offers + [
     ("Space", space),
     ("r", "retry"),
     ("s", if game.is_slow_motion { "full speed" } else { "slow" }),
-    ("h", "hint"),
+    hint_key(game),
     ("?", "help"),
     ("q", "quit"),
   ]
+}
+
+pub fn hint_key(game: Game) -> (Text, Str) {
+  ("h", if game.is_fully_hinted() { "hide hints" } else { "hint" })
 }
