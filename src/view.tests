@@ -329,7 +329,10 @@ fn Player.make(edit self, move: Move) {
     :slow => @press("s")
     :rules => @press("?")
     :scores => @press("\t")
-    :finish => while @game.phase is :racing { @game.tick() }
+    :finish => {
+      if @game.phase is not :racing { @press(" ") }
+      while @game.phase is :racing { @game.tick() }
+    }
     :win => if @game.sheet is none and @game.phase is :setting_up and @game.flips.is_empty() {
       winnable.copy_the_generator(edit @game)
     }
@@ -338,7 +341,9 @@ fn Player.make(edit self, move: Move) {
 
 test "every key that a screen offers does what the screen says" (level: Level, moves: Moves) {
   var player = Player.new(1, level)
+  player.press("h".repeat(each(0, level.gates - 1, level.gates)))
   for move in moves { player.make(move) }
+  if each(false, true) { player.make(:finish) }
 
   (was, screen) = (copy player.game, player.screen())
   var offers = screen.lines()[23].trim().split_text("  ").map(offer => Text(offer))
