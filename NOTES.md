@@ -5,6 +5,15 @@
   by the title, every requested order here begins with Violet.
 - Does a color that reaches a gate on the very tick of a flip see the flip? Here it doesn't: the
   screen already shows it in its lane by then.
+- Must a course need as many flips as its advice says? Here it needn't. Of seeds 0 to 1,999, the
+  final ("Three flips in flight") falls to one flip on 36% and to two on another 33%, with windows
+  of four ticks. Courses 4, 7 and 9 fall to one flip on 23%, 38% and 52%. The generator could reject
+  those, which would make the game harder and change the courses that most seeds give.
+- Should shrinking the terminal or Ctrl-Z count as a pause? Here each holds the race for as long as
+  you like and costs no star, and the race goes on the moment that it's back. They could instead
+  cost the third star and wait for Space, even after an accident.
+- Is a flip just after firing, before the first tick, a starting setting? Here it is, so a retry
+  keeps it. A retry could instead restore the gates as they were when Space was pressed.
 
 ## Rules that must always hold
 1. **The times add up.** A color's arrival time is exactly the sum of its delays along the route
@@ -29,8 +38,9 @@
   replay, that's how the generator set them.
 - A replay ignores the gate keys and is never a win. It counts as a hint, and a hint counts against
   that course for the rest of the game.
+- A win counts at the photo, ten ticks after the last color finishes. Leaving sooner forfeits it.
 - Any course can be skipped, and each keeps its best stars. The cup needs a win on all ten.
 - Opening the rules or the scores pauses a race. On the scores, g starts a new game.
 - In a terminal that's too small, the race stands still and only quitting works. That doesn't count
-  as a pause, so it costs no star.
+  as a pause, so it costs no star, and nor does Ctrl-Z.
 - The photo is scaled to fit, and each lead is drawn a column longer, so that the narrowest shows.

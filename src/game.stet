@@ -182,7 +182,7 @@ pub fn Game.tick(edit self) {
   if @is_won() { @score.record_win(@level, @was_slowed) }
 }
 
-// Goes back to the start, with the gates as they were set before the flash.
+// Goes back to the start, with the gates as they were set before the first tick.
 pub fn Game.retry(edit self) {
   claim @phase is :setting_up and @course == old @course
   claim @flips == (old @flips).filter(flip => flip.time == 0)
