@@ -186,3 +186,14 @@ test "a course keeps its best win" {
     game.retry()
   }
 }
+
+test "one flip in flight doesn't win a course that's made for more" {
+  (seed, level, switched, flip) = each(
+    (4, Level.final, 3, Flip { time: 90, gate: 2 }),
+    (3, Level.flip_back, 2, Flip { time: 53, gate: 1 }),
+  )
+
+  var game = game_at(seed, level)
+  game.play(List.filled_by(switched, gate => Flip { time: 0, gate }) + [flip])
+  expect game.phase is :photo and game.score.total() == 0
+}

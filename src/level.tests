@@ -1,5 +1,5 @@
 import ./light { Color }
-import ./race { Flip, arrivals }
+import ./race { Flip, Stage, arrivals }
 
 test "every course has its level's gates and challenge" (seed: Int, level: Level) {
   made = level.course(seed)
@@ -53,4 +53,20 @@ test "setting the gates and leaving them wins in one way, or in none if a split 
 
   wins = settings.count(flips => made.goal.is_met_by(arrivals(made.track, flips)))
   expect wins == if level.challenge is :tie | :splits(0) { 1 } else { 0 }
+}
+
+test "a course that needs its flips is kept" {
+  final = Level.final.course(8)
+  expect final.goal == :order([:violet, :indigo, :red, :green, :yellow, :orange, :blue])
+  expect final.track == [
+    Stage { top: :mirrors(3), bottom: :glass(1) },
+    Stage { top: :glass(1), bottom: :glass(3) },
+    Stage { top: :glass(3), bottom: :mirrors(3) },
+    Stage { top: :glass(1), bottom: :air },
+  ]
+
+  fourth = Level.flip_back.course(1)
+  expect fourth.goal == :order([:violet, :indigo, :orange, :red, :yellow, :green, :blue])
+  expect fourth.track
+    == [Stage { top: :mirrors(2), bottom: :glass(1) }, Stage { top: :glass(3), bottom: :air }]
 }
