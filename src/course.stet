@@ -21,6 +21,10 @@ pub type Course {
 }
   // Every course can be won.
   claim @goal.is_met_by(arrivals(@track, @solution))
+  // No run wins with fewer flips in flight, however its gates start and whenever it flips them.
+  claim every run: List<Flip> {
+    if @goal.is_met_by(arrivals(@track, run)) { in_flight(run) >= in_flight(@solution) }
+  }
   // A player could make that run: it flips only gates that exist, and none before the clock starts.
   claim every flip in @solution { flip.time >= 0 and 0 <= flip.gate < @track.size }
   // Its flips are in order, and each that's made in flight comes four ticks or more after the last.
@@ -31,6 +35,9 @@ pub type Course {
     }
   }
 
+// A flip before the first tick is only a starting setting.
+spec fn in_flight(run: [Flip]) -> Int { run.count(flip => flip.time > 0) }
+
 // Whether a person has time to make both flips. There's no hurry before the start.
 spec fn leaves_time(a: Flip, b: Flip) -> Bool {
   (a.time == 0 and b.time == 0) or a.time + 4 <= b.time or b.time + 4 <= a.time
@@ -39,6 +46,7 @@ spec fn leaves_time(a: Flip, b: Flip) -> Bool {
 // Tries random runs until one suits. The challenge has to be possible with that many gates.
 pub fn Course.generate(edit rng: Rng, gates: GateCount, challenge: Challenge) -> Course {
   claim result.track.size == gates and (result.goal is :tie) == (challenge is :tie)
+  claim in_flight(result.solution) == if challenge is :splits(count) { count } else { 0 }
 
   // Violet leads every order, and comes last if no gate is touched.
   claim if result.goal is :order(colors) { colors[0] is :violet }
