@@ -5,10 +5,6 @@
   by the title, every requested order here begins with Violet.
 - Does a color that reaches a gate on the very tick of a flip see the flip? Here it doesn't: the
   screen already shows it in its lane by then.
-- Must a course need as many flips as its advice says? Here it needn't. Of seeds 0 to 1,999, the
-  final ("Three flips in flight") falls to one flip on 36% and to two on another 33%, with windows
-  of four ticks. Courses 4, 7 and 9 fall to one flip on 23%, 38% and 52%. The generator could reject
-  those, which would make the game harder and change the courses that most seeds give.
 - Should shrinking the terminal or Ctrl-Z count as a pause? Here each holds the race for as long as
   you like and costs no star, and the race goes on the moment that it's back. They could instead
   cost the third star and wait for Space, even after an accident.
@@ -20,8 +16,10 @@
    that it took.
 2. **A gate only turns the colors that reach it while it's switched.** Flipping it never changes
    anything for a color that has already passed it.
-3. **Every course can be won.** What it asks for comes from a run that the generator has played,
-   and I can play that same run with the keys.
+3. **Every course can be won with the keys in the number of flips that it's made for, and never in
+   fewer,** however the gates start and however narrow the windows. That's one flip in flight on
+   courses 3 and 6, two on 4, 7 and 9, and three on 10. What a course asks for comes from a run that
+   the generator has played.
 4. **The photo finish is fair.** I win exactly when the colors arrive as asked. A shared place
    isn't an order, and one tick apart isn't a tie.
 5. **Glass holds Violet back, and mirrors hold Red back.** Air treats all the colors alike.
@@ -31,7 +29,7 @@
   45 ms, and slowing or pausing no longer costs a star.
 - Violet comes last on every course if no gate is touched.
 - A tie, and the first course, have exactly one winning way to set the gates, with no flip in
-  flight. Every other course needs a flip in flight, though it may take fewer than the advice says.
+  flight.
 - In the generator's run, each flip in flight has a window of at least four ticks, and those flips
   are at least four ticks apart.
 - A retry keeps the gates as they were at the start, which lasts until the first tick. After a

@@ -3,7 +3,8 @@
 import random { Rng }
 import ./goal { Goal }
 import ./light { Color, Lane, lane_length }
-import ./race { Flip, Stage, Track, arrivals, journey, max_gates, run_up }
+import ./race { Flip, Stage, Track, arrivals, in_flight, journey, max_gates, run_up }
+import ./shortcut
 
 // The fewest ticks that a player gets for a flip between two colors, and between two such flips.
 const reaction_time = 4
@@ -35,9 +36,6 @@ pub type Course {
     }
   }
 
-// A flip before the first tick is only a starting setting.
-spec fn in_flight(run: [Flip]) -> Int { run.count(flip => flip.time > 0) }
-
 // Whether a person has time to make both flips. There's no hurry before the start.
 spec fn leaves_time(a: Flip, b: Flip) -> Bool {
   (a.time == 0 and b.time == 0) or a.time + 4 <= b.time or b.time + 4 <= a.time
@@ -60,8 +58,12 @@ pub fn Course.generate(edit rng: Rng, gates: GateCount, challenge: Challenge) ->
     track: Track = List.filled_by(gates, _ => random_stage(edit rng))
     solution = random_run(edit rng, track, splits) else continue
     goal = Goal.from_finish(arrivals(track, solution)) else continue
-    course = Course { track, goal, solution }
-    if (goal is :tie) == (challenge is :tie) and course.is_worth_playing() { return course }
+    if (goal is :tie) != (challenge is :tie) or not is_worth_playing(track, goal, solution) {
+      continue
+    }
+
+    // This is the slowest check, so it comes last.
+    if not shortcut.exists(track, goal, splits - 1) { return Course { track, goal, solution } }
   }
 }
 
@@ -146,28 +148,23 @@ fn openings(track: Track, flips: [Flip], gate: Int) -> List<Int> {
   middles
 }
 
-fn Course.is_worth_playing(self) -> Bool {
+fn is_worth_playing(track: Track, wanted: Goal, solution: [Flip]) -> Bool {
   // Violet comes last if the player does nothing, and never loses in the run that's asked for.
-  if goal.place(arrivals(@track, []), :violet) != Color.all.size { return false }
-  times = arrivals(@track, @solution)
+  if goal.place(arrivals(track, []), :violet) != Color.all.size { return false }
+  times = arrivals(track, solution)
   if goal.place(times, :violet) != 1 { return false }
 
   // A tie through nothing but air never pulls the colors apart.
-  if times.max() == run_up + @track.size * lane_length { return false }
+  if times.max() == run_up + track.size * lane_length { return false }
 
-  splits = @splits()
-  if splits.is_empty() { return @winning_presets() == 1 }
-  @winning_presets() == 0
-    and splits.all(split => not @is_won_by(@solution.filter(flip => flip != split)))
+  solution.any(flip => flip.time > 0) or winning_presets(track, wanted) == 1
 }
 
-fn Course.is_won_by(self, flips: [Flip]) -> Bool { @goal.is_met_by(arrivals(@track, flips)) }
-
 // How many ways there are to win by setting the gates and then leaving them alone.
-fn Course.winning_presets(self) -> Int {
+fn winning_presets(track: Track, wanted: Goal) -> Int {
   var count = 0
-  for pattern in 0..(1 << @track.size) {
-    if @is_won_by(presets(@track, pattern)) { count += 1 }
+  for pattern in 0..(1 << track.size) {
+    if wanted.is_met_by(arrivals(track, presets(track, pattern))) { count += 1 }
   }
 
   count

@@ -1,5 +1,6 @@
 import ./light { Color }
 import ./race { Flip, Stage, arrivals }
+import ./runs
 
 test "every course has its level's gates and challenge" (seed: Int, level: Level) {
   made = level.course(seed)
@@ -46,7 +47,8 @@ test "setting the gates and leaving them wins in one way, or in none if a split 
   level: Level,
 ) {
   made = level.course(seed)
-  wins = settings_of(level.gates).count(flips => made.goal.is_met_by(arrivals(made.track, flips)))
+  wins =
+    runs.settings_of(level.gates).count(flips => made.goal.is_met_by(arrivals(made.track, flips)))
   expect wins == if level.challenge is :tie | :splits(0) { 1 } else { 0 }
 }
 
@@ -66,34 +68,6 @@ test "a course that needs its flips is kept" {
     == [Stage { top: :mirrors(2), bottom: :glass(1) }, Stage { top: :glass(3), bottom: :air }]
 }
 
-// A slow search that races whole runs: whether this one wins with up to `spare` later flips. A flip
-// can be made as soon as the last color that it should miss has reached its gate, so it tries only
-// those ticks, however soon the next color comes.
-fn can_be_won(made: Course, run: List<Flip>, spare: Int) -> Bool {
-  if made.goal.is_met_by(arrivals(made.track, run)) { return true }
-  if spare == 0 { return false }
-  now = run.last()?.time else 0
-  for color in Color.all {
-    for gate, leg in race.journey(made.track, run, color).legs {
-      if leg.start >= now and can_be_won(made, run + [Flip { time: leg.start, gate }], spare - 1) {
-        return true
-      }
-    }
-  }
-
-  false
-}
-
-// Every way to set the gates before the start.
-fn settings_of(gates: Int) -> List<List<Flip>> {
-  var settings: List<List<Flip>> = [[]]
-  for gate in 0..gates {
-    settings += settings.map(flips => flips + [Flip { time: 0, gate }])
-  }
-
-  settings
-}
-
 test "a course can be won with the flips that it's made for, and not with fewer" (seed: Int) {
   (level, needed) = each(
     (Level.first_split, 1),
@@ -105,6 +79,6 @@ test "a course can be won with the flips that it's made for, and not with fewer"
   )
 
   made = level.course(seed)
-  expect can_be_won(made, made.solution_until(0), needed)
-  for setting in settings_of(level.gates) { expect not can_be_won(made, setting, needed - 1) }
+  expect runs.wins_with_more(made.track, made.goal, made.solution_until(0), needed)
+  expect not runs.can_be_won(made.track, made.goal, needed - 1)
 }

@@ -117,8 +117,8 @@ test "a perfect tie is white light, with all seven first" {
 }
 
 test "a narrow lead shows in a field that's strung far out" {
-  var game = screens.race_after(13, :final, [(0, 0), (0, 1), (0, 2)])
-  for time in [133, 149] {
+  var game = screens.race_after(278, :final, [(0, 1), (0, 2)])
+  for time in [143, 161] {
     while game.clock < time { game.tick() }
     game.flip(3)
   }

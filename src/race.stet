@@ -19,6 +19,9 @@ pub type Track = List<Stage> where 1 <= it.size <= max_gates
 // A gate was flipped while the clock showed `time`. Light meets that from the next tick on.
 pub data Flip { time: Int, gate: Int }
 
+// How many flips a run makes in flight. One before the first tick is only a starting setting.
+pub spec fn in_flight(run: [Flip]) -> Int { run.count(flip => flip.time > 0) }
+
 // One color's crossing of one stage. `start` is when it reached the gate.
 pub data Leg { start: Int, side: Side, lane: Lane, delay: Int }
 
