@@ -358,3 +358,34 @@ test "every key that a screen offers does what the screen says" (level: Level, m
     }
   }
 }
+
+// On this course Red finishes last, on tick 63, and the photo comes on tick 73.
+fn Player.winning_until(tick: Int) -> Player {
+  var player = Player.new(1, :first_win)
+  player.press("1 ")
+  while player.game.clock < tick { _ = player.wait() }
+  player
+}
+
+test "leaving keeps the stars once the last color has finished, and not a tick sooner" {
+  tick = each(62..=72)
+  var player = Player.winning_until(tick)
+  player.press(each("n", "r", "w") + "\t")
+  expect player.screen().contains(if tick == 62 { " 0 of 30" } else { " 3 of 30" })
+  expect player.game.score.stars(:first_win) == player.game.score.total()
+}
+
+test "a hint after the finish takes nothing from that race, but counts against the next" {
+  var player = Player.winning_until(65)
+  player.press("h")
+  while player.game.phase is :racing { _ = player.wait() }
+  screen = player.screen()
+  expect player.game.clock == 73 and screen.contains("PHOTO FINISH")
+  expect screen.lines()[2].ends_with("★★★")
+  player.press("\t")
+  expect player.screen().contains(" 3 of 30")
+
+  player.press("\tr ")
+  while player.game.phase is :racing { _ = player.wait() }
+  expect player.screen().lines()[2].ends_with("★★☆") and player.game.score.total() == 3
+}
