@@ -64,6 +64,8 @@ pub type Game {
   claim every method {
     if old @was_slowed { @was_slowed or @clock == 0 }
   }
+  // A player whose colors have all finished as asked already has stars for it.
+  claim if has_finished_as_asked(self) { @score.stars(@level) >= 1 }
   // Stars are never lost, and are gained only by a win on that course.
   claim every method {
     every level: Level {
@@ -71,6 +73,14 @@ pub type Game {
         or (@score.stars(level) > (old @score).stars(level) and level == @level and @is_won())
     }
   }
+
+spec fn has_finished_as_asked(game: Game) -> Bool {
+  not game.is_replay
+    and game.course.goal.is_met_by(race.arrivals(game.course.track, game.flips))
+    and every color: Color {
+      race.journey(game.course.track, game.flips, color).arrival <= game.clock
+    }
+}
 
 // Whether `now` is the same race as `was`, with every lane that a color had entered left alone.
 spec fn continues(was: Game, now: Game) -> Bool {
@@ -166,6 +176,14 @@ pub fn Game.tick(edit self) {
   // Time passes only in a race, and no race lasts for 250 ticks.
   claim @clock == old @clock + Int(old @phase is :racing)
   claim if old @phase is :racing { @phase is :photo or (@phase is :racing and @clock < 250) }
+
+  // The tick on which the last color finishes pays for a win, and no other tick pays anything.
+  claim @score.stars(@level)
+    == if has_finished_as_asked(self) and not has_finished_as_asked(old self) {
+      max((old @score).stars(@level), @score.prize(@level, @was_slowed))
+    } else {
+      (old @score).stars(@level)
+    }
 
   // The tick that ends in a win pays for it.
   claim if old @phase is :racing and @is_won() {

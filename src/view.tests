@@ -389,3 +389,42 @@ test "a hint after the finish takes nothing from that race, but counts against t
   while player.game.phase is :racing { _ = player.wait() }
   expect player.screen().lines()[2].ends_with("★★☆") and player.game.score.total() == 3
 }
+
+type Pause = Int where 0 <= it <= 4
+type TrackKey = Int where 0 <= it < 14
+type Presses = List<(Pause, TrackKey)> where it.size <= 6
+
+test "the stars are settled at the finish, whatever is pressed next" (
+  seed: Int,
+  level: Level,
+  is_hinted: Bool,
+  is_slow: Bool,
+  presses: Presses,
+) {
+  var player = Player.new(seed, level)
+  player.press((if is_hinted { "h" } else { "" }) + (if is_slow { "s " } else { " " }))
+  (course, stars) = (copy player.game.course, 3 - Int(is_hinted) - Int(is_slow))
+  finish = race.arrivals(course.track, course.solution).max() else panic("there are seven")
+  for tick in 0..finish {
+    expect player.game.score.total() == 0
+    for flip in course.solution {
+      if flip.time == tick { player.press("{flip.gate + 1}") }
+    }
+
+    player.game.tick()
+  }
+
+  for (ticks, key) in presses {
+    for _ in 0..ticks { player.game.tick() }
+    player.press("1234 rshwnp?\t\r"[key..key + 1])
+    expect player.game.score.stars(level) == stars
+  }
+
+  // If the race is still on the track, its photo comes on time and shows those stars.
+  if player.game.clock < finish { return }
+  player.game.close_sheet()
+  if player.game.phase is :paused { player.press(" ") }
+  while player.game.phase is :racing { player.game.tick() }
+  expect player.game.clock == finish + 10 and player.game.score.total() == stars
+  expect player.screen().lines()[2].count("★") == stars
+}
