@@ -23,6 +23,7 @@
 4. **The photo finish is fair.** I win exactly when the colors arrive as asked. A shared place
    isn't an order, and one tick apart isn't a tie.
 5. **Glass holds Violet back, and mirrors hold Red back.** Air treats all the colors alike.
+6. **When my colors have all finished as asked, I have the stars,** whatever I press next.
 
 ## Other rules
 - A tick lasts 125 ms, or 375 ms in slow motion. Once every color has passed the last gate it lasts
@@ -36,7 +37,9 @@
   replay, that's how the generator set them.
 - A replay ignores the gate keys and is never a win. It counts as a hint, and a hint counts against
   that course for the rest of the game.
-- A win counts at the photo, ten ticks after the last color finishes. Leaving sooner forfeits it.
+- A win counts on the tick that the last color finishes, and leaving sooner earns nothing. The photo
+  comes ten ticks later, and shows the stars that this race earned. A hint in between counts only
+  against later races.
 - Any course can be skipped, and each keeps its best stars. The cup needs a win on all ten.
 - Opening the rules or the scores pauses a race. On the scores, g starts a new game.
 - In a terminal that's too small, the race stands still and only quitting works. That doesn't count

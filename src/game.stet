@@ -4,7 +4,7 @@ import ./course { Course }
 import ./level { Level }
 import ./light { Color }
 import ./race { Arrivals, Flip, Journey, Side }
-import ./score { Score }
+import ./score { Score, Stars }
 
 // The ticks between the last arrival and the photo, which let the player see it cross the line.
 const photo_delay = 10
@@ -29,6 +29,8 @@ pub type Game {
   pub readonly is_slow_motion: Bool = false,
   // Whether this race was paused or in slow motion while there was still something to steer.
   pub readonly was_slowed: Bool = false,
+  // The stars that this race won, which were settled when its last color finished.
+  pub readonly earned: Stars = 0,
   pub readonly score: Score = Score.new(),
   pub readonly sheet: Sheet? = none,
 }
@@ -65,7 +67,11 @@ pub type Game {
     if old @was_slowed { @was_slowed or @clock == 0 }
   }
   // A player whose colors have all finished as asked already has stars for it.
-  claim if has_finished_as_asked(self) { @score.stars(@level) >= 1 }
+  claim (@earned >= 1) == has_finished_as_asked(self) and @score.stars(@level) >= @earned
+  // Nothing changes what a race has earned, short of starting another.
+  claim every method {
+    if old @earned >= 1 { @earned == old @earned or @clock == 0 }
+  }
   // Stars are never lost, and are gained only by a win on that course.
   claim every method {
     every level: Level {
@@ -120,12 +126,9 @@ pub fn Game.open_side(self, gate: Int) -> Side {
 }
 
 pub fn Game.is_won(self) -> Bool {
-  claim result
-    == (@phase is :photo
-      and not @is_replay
-      and @course.goal.is_met_by(race.arrivals(@course.track, @flips)))
+  claim result == has_finished_as_asked(self)
 
-  @phase is :photo and not @is_replay and @course.goal.is_met_by(@arrivals())
+  @earned >= 1
 }
 
 // Whether every color has passed every gate, so that there's nothing left to steer.
@@ -145,6 +148,7 @@ pub fn Game.flip(edit self, gate: Size) {
   if gate >= @course.track.size or @phase is :photo or @is_replay { return }
   @flips.push(Flip { time: @clock, gate })
   proof race.the_same_past_gives_the_same_lanes(@course.track, old @flips, @flips, @clock)
+  proof race.the_same_past_gives_the_same_finish(@course.track, old @flips, @flips, @clock)
 }
 
 pub fn Game.fire_or_pause(edit self) {
@@ -185,10 +189,7 @@ pub fn Game.tick(edit self) {
       (old @score).stars(@level)
     }
 
-  // The tick that ends in a win pays for it.
-  claim if old @phase is :racing and @is_won() {
-    @score.stars(@level) == max((old @score).stars(@level), @score.prize(@level, @was_slowed))
-  }
+  claim if old @earned == 0 and @is_won() { @earned == @score.prize(@level, @was_slowed) }
 
   if @phase is not :racing { return }
   if @is_slow_motion { @note_slowing() }
@@ -196,8 +197,12 @@ pub fn Game.tick(edit self) {
   if @is_replay { @flips = @course.solution_until(@clock) }
   proof race.a_longer_replay_has_the_same_past(@course.solution, @clock, @clock)
   proof race.the_same_past_gives_the_same_lanes(@course.track, old @flips, @flips, @clock)
-  if @arrivals().all(time => time + photo_delay <= @clock) { @phase = :photo }
-  if @is_won() { @score.record_win(@level, @was_slowed) }
+  times = race.arrivals(@course.track, @flips)
+  if times.all(time => time + photo_delay <= @clock) { @phase = :photo }
+  if times.max() == @clock and not @is_replay and @course.goal.is_met_by(times) {
+    @earned = @score.prize(@level, @was_slowed)
+    @score.record_win(@level, @was_slowed)
+  }
 }
 
 // Goes back to the start, with the gates as they were set before the first tick.
@@ -210,6 +215,7 @@ pub fn Game.retry(edit self) {
   @phase = :setting_up
   @is_replay = false
   @was_slowed = false
+  @earned = 0
 }
 
 pub fn Game.is_fully_hinted(self) -> Bool { @hinted_gates == @course.track.size }

@@ -30,9 +30,7 @@ pub fn draw(edit frame: Frame, game: Game) {
   frame.put(1, 2, "Finished", plain)
   race_view.draw_finish(edit frame, 2, times)
 
-  if game.is_won() {
-    frame.append("  {score.star_text(game.score.prize(game.level, game.was_slowed))}", gold)
-  }
+  if game.is_won() { frame.append("  {score.star_text(game.earned)}", gold) }
 
   draw_photo(edit frame, times)
   for at, color in goal.standings(times) { draw_result(edit frame, results_row + at, game, color) }

@@ -146,6 +146,30 @@ pub proof fn the_same_past_gives_the_same_lanes(
   }
 }
 
+// So later flips can't change whether a color has finished by then, or when it did.
+pub proof fn the_same_past_gives_the_same_finish(
+  track: Track,
+  a: List<Flip>,
+  b: List<Flip>,
+  time: Int,
+) {
+  require made_before(a, time) == made_before(b, time)
+
+  claim every color: Color {
+    if journey(track, a, color).arrival <= time or journey(track, b, color).arrival <= time {
+      journey(track, a, color) == journey(track, b, color)
+    }
+  }
+
+  the_same_past_gives_the_same_lanes(track, a, b, time)
+  the_same_past_gives_the_same_lanes(track, b, a, time)
+  prove every color: Color {
+    if journey(track, a, color).arrival <= time or journey(track, b, color).arrival <= time {
+      journey(track, a, color).legs == journey(track, b, color).legs
+    }
+  }
+}
+
 proof fn only_the_past_switches(flips: [Flip], gate: Int, start: Int, time: Int) {
   require start <= time
 
