@@ -428,3 +428,51 @@ test "the stars are settled at the finish, whatever is pressed next" (
   expect player.game.clock == finish + 10 and player.game.score.total() == stars
   expect player.screen().lines()[2].count("★") == stars
 }
+
+test "shrinking the terminal or Ctrl-Z pauses a race, and costs a star until it's decided" {
+  (tick, stars) = each((2, 2), (4, 2), (5, 3), (10, 3), (65, 3))
+  var player = Player.winning_until(tick)
+  if each("shrink", "suspend") == "shrink" {
+    player.session.resize((70, 20))
+    _ = player.screen()
+    player.session.advance(10s)
+    player.session.resize((80, 24))
+  } else {
+    player.press("\x1a")
+  }
+
+  for _ in 0..3 {
+    expect player.screen().contains("Paused") and player.game.clock == tick
+    player.session.advance(10s)
+  }
+
+  player.press(" ")
+  while player.game.phase is :racing { _ = player.wait() }
+  expect player.game.is_won() and player.game.score.total() == stars
+}
+
+test "a resize that leaves room for the game isn't a pause" {
+  var player = Player { game: Game.new(1), session: ui.Session.new((100, 30)) }
+  player.press("1 ")
+  for _ in 0..2 { _ = player.wait() }
+  player.session.resize((80, 24))
+  expect not player.screen().contains("Paused") and player.wait() == 125ms
+  while player.game.phase is :racing { _ = player.wait() }
+  expect player.game.score.total() == 3
+}
+
+test "a paused replay says so" {
+  var player = Player.new(1, :first_win)
+  player.press("w ")
+  expect player.screen().contains("Paused") and not player.screen().contains("gates still work")
+}
+
+test "firing in slow motion costs a star, even if it's off by the first tick" {
+  var player = Player.new(1, :first_win)
+  player.press("1s ")
+  player.session.advance(300ms)
+  player.press("s")
+  expect player.game.clock == 0
+  while player.game.phase is :racing { _ = player.wait() }
+  expect player.game.score.total() == 2
+}
