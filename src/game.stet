@@ -102,6 +102,17 @@ spec fn continues(was: Game, now: Game) -> Bool {
     }
 }
 
+// Whether `now` is `was` with any running race paused. That counts as slowing it exactly if some
+// color still has a gate to reach.
+pub spec fn is_paused_from(was: Game, now: Game) -> Bool {
+  if was.phase is not :racing { return identical(now, was) }
+  can_be_steered = any color: Color {
+    any leg in race.journey(was.course.track, was.flips, color).legs { leg.start > was.clock }
+  }
+
+  identical(now, Game { ..was, phase: :paused, was_slowed: was.was_slowed or can_be_steered })
+}
+
 pub fn Game.new(seed: Int) -> Game {
   claim result.phase is :setting_up and result.flips.is_empty()
 
@@ -152,6 +163,8 @@ pub fn Game.flip(edit self, gate: Size) {
 }
 
 pub fn Game.fire_or_pause(edit self) {
+  claim if old @phase is :racing { is_paused_from(old self, self) }
+
   @phase = match @phase {
     :setting_up | :paused => :racing
     :racing => :paused

@@ -1,7 +1,7 @@
 // Chooses the screen to show, runs the race's clock, and says what each key does.
 import extra/term_ui as ui
 import extra/tui { Frame }
-import ./game { Game }
+import ./game { Game, is_paused_from }
 import ./palette
 import ./photo_view
 import ./race { max_gates }
@@ -20,8 +20,8 @@ pub fn random_seed() -> Int { Random.below(1_000_000) }
 // This runs again after every key or timer, so change the state only inside a handler.
 pub fn show(edit game: Game) {
   ui.with_size((columns, rows) => {
-    // The race stands still while it can't be seen, and no key changes the game.
-    claim if columns < 80 or rows < 24 { identical(game, old game) }
+    // A race that can't be seen is paused, at the usual cost, and no key changes the game.
+    claim if columns < 80 or rows < 24 { is_paused_from(old game, game) }
 
     if columns < palette.columns or rows < palette.rows {
       ui.text(

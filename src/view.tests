@@ -27,6 +27,13 @@ fn Player.wait(edit self) -> Duration {
   time
 }
 
+// Presses Ctrl-Z, and comes back. A Session that has been suspended takes no more keys.
+fn Player.suspend(edit self) {
+  @press("\x1a")
+  @session = ui.Session.new((80, 24))
+  _ = @screen()
+}
+
 fn Player.play_solution(edit self) {
   @press(" ")
   solution = copy @game.course.solution
@@ -438,7 +445,7 @@ test "shrinking the terminal or Ctrl-Z pauses a race, and costs a star until it'
     player.session.advance(10s)
     player.session.resize((80, 24))
   } else {
-    player.press("\x1a")
+    player.suspend()
   }
 
   for _ in 0..3 {
@@ -475,4 +482,81 @@ test "firing in slow motion costs a star, even if it's off by the first tick" {
   expect player.game.clock == 0
   while player.game.phase is :racing { _ = player.wait() }
   expect player.game.score.total() == 2
+}
+
+// Something that a player can do in a race without steering it.
+type Stall = wait | slow | space | rules | scores | shrink | resize | suspend | redraw
+type Stalls = List<(Stall, u8)> where it.size <= 6
+
+// Returns the time for which the game was out of sight.
+fn Player.stall(edit self, stall: Stall) -> Duration {
+  match stall {
+    :wait => {}
+    :slow => @press("s")
+    :space => @press(" ")
+    :rules => @press("?")
+    :scores => @press("\t")
+    :shrink => {
+      @session.resize((79, 24))
+      _ = @screen()
+      @session.advance(1s)
+      @session.resize((80, 24))
+      _ = @screen()
+      return 1s
+    }
+    :resize => for size in [(100, 30), (80, 24)] {
+      @session.resize(size)
+      _ = @screen()
+    }
+    // The view's timers don't count the time for which the program is suspended.
+    :suspend => {
+      @suspend()
+      return 1s
+    }
+    :redraw => @press("\x0c")
+  }
+
+  0s
+}
+
+// On this course, every color reaches the only gate on tick 5.
+test "three stars mean that the flash reached its gate at full speed" (stalls: Stalls) {
+  var player = Player.new(1, :first_win), taken = 0s
+  player.press(each("1 ", "1s "))
+  for (stall, ms) in stalls {
+    if player.game.clock >= 5 { break }
+    taken += player.stall(stall)
+    var left = Duration.from_ms(Int(ms))
+    while left > 0s and player.game.clock < 5 {
+      step = min(left, player.session.next_timeout() else left)
+      player.session.advance(step)
+      _ = player.screen()
+      (taken, left) = (taken + step, left - step)
+    }
+  }
+
+  if player.game.sheet is not none { player.press("\r") }
+  if player.game.phase is :paused { player.press(" ") }
+  while player.game.clock < 5 { taken += player.wait() }
+  while player.game.phase is :racing { player.game.tick() }
+  expect player.game.score.total() == 2 or (player.game.score.total() == 3 and taken == 625ms)
+}
+
+test "shrinking and Ctrl-Z do what Space does to a running race, and otherwise nothing" (
+  level: Level,
+  moves: Moves,
+  ticks: u8,
+) {
+  var player = Player.new(1, level)
+  for move in moves { player.make(move) }
+  player.press(each("", " ", "w"))
+  for _ in 0..ticks { player.game.tick() }
+
+  var twin = Player { game: player.game, session: ui.Session.new((80, 24)) }
+  if twin.game.phase is :racing { twin.press(" ") }
+  _ = player.stall(each(Stall.shrink, :suspend))
+  player.session.advance(10s)
+  screen = player.screen()
+  expect screen == twin.screen() and player.game == twin.game
+  expect screen.contains("Paused") == (player.game.phase is :paused and player.game.sheet is none)
 }
