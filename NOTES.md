@@ -5,9 +5,6 @@
   by the title, every requested order here begins with Violet.
 - Does a color that reaches a gate on the very tick of a flip see the flip? Here it doesn't: the
   screen already shows it in its lane by then.
-- Should shrinking the terminal or Ctrl-Z count as a pause? Here each holds the race for as long as
-  you like and costs no star, and the race goes on the moment that it's back. They could instead
-  cost the third star and wait for Space, even after an accident.
 - Is a flip just after firing, before the first tick, a starting setting? Here it is, so a retry
   keeps it. A retry could instead restore the gates as they were when Space was pressed.
 
@@ -24,10 +21,13 @@
    isn't an order, and one tick apart isn't a tie.
 5. **Glass holds Violet back, and mirrors hold Red back.** Air treats all the colors alike.
 6. **When my colors have all finished as asked, I have the stars,** whatever I press next.
+7. **Three stars mean a win without hints,** never slowed or held while there was something to
+   steer.
 
 ## Other rules
 - A tick lasts 125 ms, or 375 ms in slow motion. Once every color has passed the last gate it lasts
-  45 ms, and slowing or pausing no longer costs a star.
+  45 ms, and slowing or pausing no longer costs a star. Until then, firing in slow motion costs
+  it, and so does any tick that comes in slow motion.
 - Violet comes last on every course if no gate is touched.
 - A tie, and the first course, have exactly one winning way to set the gates, with no flip in
   flight.
@@ -42,6 +42,7 @@
   against later races.
 - Any course can be skipped, and each keeps its best stars. The cup needs a win on all ten.
 - Opening the rules or the scores pauses a race. On the scores, g starts a new game.
-- In a terminal that's too small, the race stands still and only quitting works. That doesn't count
-  as a pause, so it costs no star, and nor does Ctrl-Z.
+- Shrinking the terminal below 80 by 24, or Ctrl-Z, pauses a running race or replay just as Space
+  does, and it then waits for Space. At any other time neither changes the game. In too small a
+  terminal, the game's only key is q.
 - The photo is scaled to fit, and each lead is drawn a column longer, so that the narrowest shows.

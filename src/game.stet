@@ -171,7 +171,15 @@ pub fn Game.fire_or_pause(edit self) {
     :photo => :photo
   }
 
-  if @phase is :paused { @note_slowing() }
+  // Slow motion delays the first tick, even if it's off again by then.
+  if @phase is :paused or (@phase is :racing and @is_slow_motion) { @note_slowing() }
+}
+
+// Pauses a running race or replay, and otherwise does nothing.
+pub fn Game.pause(edit self) {
+  claim is_paused_from(old self, self)
+
+  if @phase is :racing { @fire_or_pause() }
 }
 
 pub fn Game.toggle_slow_motion(edit self) { @is_slow_motion = not @is_slow_motion }
@@ -275,7 +283,7 @@ pub fn Game.carry_on(edit self) {
 
 // This pauses a race, so that it's where the player left it when the sheet closes.
 pub fn Game.open(edit self, sheet: Sheet) {
-  if @phase is :racing { @fire_or_pause() }
+  @pause()
   @sheet = sheet
 }
 

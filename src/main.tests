@@ -1,7 +1,9 @@
 // These tests run the real main on a fake terminal. Time is simulated, so waiting takes no time.
 import sockets { FakeSignals }
 import system { FakeEnv, FakeLog, FakeStdin, FakeStdout }
+import tasks
 import unix { FakeTerminal }
+import extra/tui
 
 with Env = FakeEnv.new(),
   Log = FakeLog.new(),
@@ -47,6 +49,40 @@ test "a flip in real time wins between Green and Yellow, and loses on either sid
   Stdin.after(20s, "q")
   expect main() == 0 and Stdout.out.contains("PHOTO FINISH")
   expect Stdout.out.contains("Violet wins") == wins
+}
+
+fn last_screen() -> Text {
+  var pane = tui.Pane.new(80, 24, 0)
+  _ = pane.push(Stdout.out)
+  pane.frame(0).text()
+}
+
+// Tick 2 comes 250 ms after firing, and tick 10 after 850 ms.
+test "after a shrink or Ctrl-Z the race waits for Space, and the win shows what that cost" {
+  run_as_written()
+  (held_at, stars) = each((1s + 300ms, "★★☆"), (1s + 870ms, "★★★"))
+  Env.arguments = ["--seed", "1"]
+  Stdin.after(1s, "\r1 ")
+  if each("shrink", "suspend") == "shrink" {
+    for (time, columns, rows) in [(held_at, 70, 20), (5s, 80, 24)] {
+      Terminal.after(time, columns, rows)
+      Signals.after(time, :winch)
+    }
+  } else {
+    Stdin.after(held_at, "\x1a")
+  }
+
+  Stdin.after(20s, " ")
+  Stdin.after(30s, "q")
+  _ = tasks.all(
+    () => { expect main() == 0 },
+    () => {
+      _ = tasks.sleep(19s)
+      expect last_screen().contains("Paused")
+      _ = tasks.sleep(10s)
+      expect last_screen().contains("PHOTO FINISH") and last_screen().count(stars) == 2
+    },
+  )
 }
 
 test "a seed has to be a number" {

@@ -75,6 +75,7 @@ fn draw_chips(edit frame: Frame, row: Int, chips: [(Str, Color)]) {
 
 fn message(game: Game) -> Text {
   match game.phase {
+    :paused if game.is_replay => "Paused. Press Space to watch the rest, or r to take over."
     _ if game.is_replay => "This is the run that the course was made from. Press r to take over."
     :setting_up if game.is_fully_hinted() =>
       "» marks the lanes of a winning run. Press h to hide them, or w to watch."

@@ -17,13 +17,21 @@ const hurried_tick_time = 45ms
 // Short enough to pass on to a friend.
 pub fn random_seed() -> Int { Random.below(1_000_000) }
 
-// This runs again after every key or timer, so change the state only inside a handler.
+// This runs again after every key or timer, so change the state only inside a handler, or in a way
+// that can safely be repeated.
 pub fn show(edit game: Game) {
+  // Ctrl-Z is passed on, so that it suspends the program too.
+  ui.intercept_keys(event => {
+    if event is :key(:char('z'), :ctrl) { game.pause() }
+    false
+  })
+
   ui.with_size((columns, rows) => {
     // A race that can't be seen is paused, at the usual cost, and no key changes the game.
     claim if columns < 80 or rows < 24 { is_paused_from(old game, game) }
 
     if columns < palette.columns or rows < palette.rows {
+      game.pause()
       ui.text(
         "Let Violet Win needs {palette.columns} columns and {palette.rows} rows. Enlarge the terminal, or press q to quit."
       )

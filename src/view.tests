@@ -107,7 +107,9 @@ fn Player.anywhere() -> Player {
 
 test "only quitting works while the terminal is too small" {
   var player = Player.anywhere()
-  (was, screen) = (copy player.game, player.screen())
+  var twin = Player { game: player.game, session: ui.Session.new((80, 24)) }
+  if twin.game.phase is :racing { twin.press(" ") }
+  (was, screen) = (copy twin.game, twin.screen())
   player.session.resize(each((79, 24), (80, 23), (200, 1), (1, 60)))
   _ = player.screen()
   for key in every_key().filter(key => key.lower_ascii() != "q") {

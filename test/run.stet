@@ -35,6 +35,18 @@ fn main() {
   // Skip to the final, which is the largest course, and watch the generator play it.
   terminal.add("\rnnnnnnnnw".bytes)
   wait_for(terminal, edit screen, "Course 10 of 10")
+
+  // Shrinking the terminal pauses it, and so does Ctrl-Z. There's no shell here to stop it for.
+  wait_for(terminal, edit screen, "Space pause")
+  _ = Exec.resize(terminal, 20, 70)
+  wait_for(terminal, edit screen, "needs 80 columns")
+  _ = Exec.resize(terminal, 24, 80)
+  wait_for(terminal, edit screen, "Paused")
+  terminal.add(" ".bytes)
+  wait_for(terminal, edit screen, "Space pause")
+  terminal.add("\x1a".bytes)
+  wait_for(terminal, edit screen, "Paused")
+  terminal.add(" ".bytes)
   wait_for(terminal, edit screen, "That's how it's done")
   terminal.add("q".bytes)
 
