@@ -562,3 +562,38 @@ test "shrinking and Ctrl-Z do what Space does to a running race, and otherwise n
   expect screen == twin.screen() and player.game == twin.game
   expect screen.contains("Paused") == (player.game.phase is :paused and player.game.sheet is none)
 }
+
+// The scores, after a win with three stars on the first course.
+fn Player.at_the_scores() -> Player {
+  var player = Player.winning_until(73)
+  player.press("\t")
+  player
+}
+
+test "g asks before it throws stars away, and only y does" {
+  var player = Player.at_the_scores()
+  was = copy player.game
+  player.press("g")
+  question = player.screen()
+  expect question.contains("lose 3 stars") and question.contains("?")
+
+  for key in every_key().filter(key => not "ynq\r\x1b".contains(key.lower_ascii())) {
+    player.press(key)
+    expect player.screen() == question and not player.session.has_quit()
+  }
+
+  player.press(each("n", "N", "\r", "\x1b"))
+  scores = player.screen()
+  expect player.game == was and scores.contains(" 3 of 30") and scores.contains("--seed 1\n")
+
+  player.press(each("gy", "GY"))
+  expect player.screen().contains("Course 1 of 10") and player.game.seed != 1
+  player.press("\t")
+  expect player.screen().contains(" 0 of 30")
+}
+
+test "with no stars, g starts a new game at once" {
+  var player = Player.new(1, :first_tie)
+  player.press("\tg")
+  expect player.game.seed != 1 and player.game == Game.new(player.game.seed)
+}
