@@ -2,6 +2,7 @@
 import extra/term_ui as ui
 import extra/tui { Frame }
 import ./game { Game, is_paused_from }
+import ./level { Level }
 import ./palette
 import ./photo_view
 import ./race { max_gates }
@@ -20,6 +21,11 @@ pub fn random_seed() -> Int { Random.below(1_000_000) }
 // This runs again after every key or timer, so change the state only inside a handler, or in a way
 // that can safely be repeated.
 pub fn show(edit game: Game) {
+  // No key takes a star away on the track, the rules or the scores.
+  claim if old game.sheet is none | some(:rules) | some(:scores) {
+    every level: Level { game.score.stars(level) >= (old game).score.stars(level) }
+  }
+
   // Ctrl-Z is passed on, so that it suspends the program too.
   ui.intercept_keys(event => {
     if event is :key(:char('z'), :ctrl) { game.pause() }

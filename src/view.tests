@@ -1,4 +1,3 @@
-import ./level { Level }
 import ./winnable
 
 // A game on a screen with no terminal.
@@ -596,4 +595,24 @@ test "with no stars, g starts a new game at once" {
   var player = Player.new(1, :first_tie)
   player.press("\tg")
   expect player.game.seed != 1 and player.game == Game.new(player.game.seed)
+}
+
+test "only y takes stars away, on a screen that says how many" (level: Level, moves: Moves) {
+  var player = Player.new(1, level)
+  player.press(each("", "hs"))
+  player.make(:win)
+  for move in moves { player.make(move) }
+  if player.game.sheet is not none { player.press("\r") }
+  player.press(each("", "?", "\t", "\tg"))
+
+  (was, screen) = (copy player.game, player.screen())
+  stars = was.score.total()
+  is_asking = screen.contains(if stars == 1 { "lose 1 star." } else { "lose {stars} stars." })
+  for key in player.session.active_events() {
+    var trial = Player { game: was, session: ui.Session.new((80, 24)) }
+    trial.session.send_event(key)
+    _ = trial.screen()
+    expect (trial.game.score.total() < stars)
+      == (is_asking and key is :key(:char('y') | :char('Y'), _))
+  }
 }
