@@ -20,7 +20,8 @@
 4. **The photo finish is fair.** I win exactly when the colors arrive as asked. A shared place
    isn't an order, and one tick apart isn't a tie.
 5. **Glass holds Violet back, and mirrors hold Red back.** Air treats all the colors alike.
-6. **When my colors have all finished as asked, I have the stars,** whatever I press next.
+6. **When my colors have all finished as asked, I have the stars,** whatever I press next. Only
+   agreeing to a new game gives them up.
 7. **Three stars mean a win without hints,** never slowed or held while there was something to
    steer.
 
@@ -41,7 +42,10 @@
   comes ten ticks later, and shows the stars that this race earned. A hint in between counts only
   against later races.
 - Any course can be skipped, and each keeps its best stars. The cup needs a win on all ten.
-- Opening the rules or the scores pauses a race. On the scores, g starts a new game.
+- Opening the rules or the scores pauses a race.
+- On the scores, g starts a new game. If I have any star it asks first, and says how many I'd lose.
+  Then y starts the new game, n, Enter or Escape goes back to the scores, q quits, and no other key
+  does anything.
 - Shrinking the terminal below 80 by 24, or Ctrl-Z, pauses a running race or replay just as Space
   does, and it then waits for Space. At any other time neither changes the game. In too small a
   terminal, the game's only key is q.

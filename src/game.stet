@@ -11,8 +11,8 @@ const photo_delay = 10
 
 pub type Phase = setting_up | racing | paused | photo
 
-// A page that covers the track.
-pub type Sheet = rules | scores
+// A page that covers the track. The question is whether to give up the stars for a new game.
+pub type Sheet = rules | scores | question
 
 pub type Game {
   pub readonly seed: Int,

@@ -1,4 +1,5 @@
-// The two pages that cover the track: the rules, which are also the title page, and the scores.
+// The pages that cover the track: the rules, which are also the title page, the scores, and the
+// question before a new game.
 import extra/tui { Frame, Style }
 import ./game { Game }
 import ./level { Level }
@@ -60,6 +61,13 @@ pub fn draw_scores(edit frame: Frame, game: Game) {
   palette.put_centered(edit frame, 17, total, gold)
   palette.put_centered(edit frame, 19, "To race these courses again: --seed {game.seed}", faint)
   palette.put_keys(edit frame, [("Enter", "back to the track"), ("g", "new game"), ("q", "quit")])
+}
+
+pub fn draw_question(edit frame: Frame, game: Game) {
+  palette.put_centered(edit frame, 10, "Start a new game?", bright)
+  stars = game.score.total().with_noun("star", "stars")
+  palette.put_centered(edit frame, 12, "You would lose {stars}.", gold)
+  palette.put_keys(edit frame, [("y", "start over"), ("n", "back to the scores"), ("q", "quit")])
 }
 
 fn headline(game: Game) -> Text {

@@ -21,10 +21,8 @@ pub fn random_seed() -> Int { Random.below(1_000_000) }
 // This runs again after every key or timer, so change the state only inside a handler, or in a way
 // that can safely be repeated.
 pub fn show(edit game: Game) {
-  // No key takes a star away on the track, the rules or the scores.
-  claim if old game.sheet is none | some(:rules) | some(:scores) {
-    every level: Level { game.score.stars(level) >= (old game).score.stars(level) }
-  }
+  // No key takes a star away, unless the game has just asked.
+  claim if old game.sheet is not some(:question) { keeps_stars(old game, game) }
 
   // Ctrl-Z is passed on, so that it suspends the program too.
   ui.intercept_keys(event => {
@@ -42,13 +40,22 @@ pub fn show(edit game: Game) {
         "Let Violet Win needs {palette.columns} columns and {palette.rows} rows. Enlarge the terminal, or press q to quit."
       )
     } else {
-      if game.sheet is none { handle_track_keys(edit game) } else { handle_sheet_keys(edit game) }
+      match game.sheet {
+        none => handle_track_keys(edit game)
+        some(:rules | :scores) => handle_sheet_keys(edit game)
+        some(:question) => handle_answer(edit game)
+      }
+
       if game.phase is :racing and ui.every("tick", tick_length(game)) { game.tick() }
       ui.canvas((edit frame) => draw(edit frame, game))
     }
   })
 
   if is_typed('q') { ui.quit() }
+}
+
+spec fn keeps_stars(was: Game, now: Game) -> Bool {
+  every level: Level { now.score.stars(level) >= was.score.stars(level) }
 }
 
 fn tick_length(game: Game) -> Duration {
@@ -67,13 +74,25 @@ fn is_typed(letter: Char) -> Bool {
 }
 
 fn handle_sheet_keys(edit game: Game) {
-  if game.sheet is some(:scores) and is_typed('g') { game = Game.new(random_seed()) }
+  claim keeps_stars(old game, game)
+
+  if game.sheet is some(:scores) and is_typed('g') {
+    if game.score.total() > 0 { game.open(:question) } else { game = Game.new(random_seed()) }
+  }
+
   for key in [tui.Key.enter, :escape, :tab, :char(' '), :char('?')] {
     if ui.is_pressed(key) { game.close_sheet() }
   }
 }
 
+fn handle_answer(edit game: Game) {
+  if is_typed('y') { game = Game.new(random_seed()) }
+  if is_typed('n') or ui.is_pressed(:enter) or ui.is_pressed(:escape) { game.open(:scores) }
+}
+
 fn handle_track_keys(edit game: Game) {
+  claim keeps_stars(old game, game)
+
   for gate in 0..max_gates {
     if ui.is_pressed(:char(Char(u8('1' + gate)))) { game.flip(gate) }
   }
@@ -96,6 +115,7 @@ fn draw(edit frame: Frame, game: Game) {
   match game.sheet {
     some(:rules) => sheet_view.draw_rules(edit page)
     some(:scores) => sheet_view.draw_scores(edit page, game)
+    some(:question) => sheet_view.draw_question(edit page, game)
     none if game.phase is :photo => photo_view.draw(edit page, game)
     none => race_view.draw(edit page, game)
   }

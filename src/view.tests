@@ -253,6 +253,8 @@ test "winning all ten courses takes the cup, and g starts a new game" {
   expect screen.contains("Violet takes the Spectrum Cup!") and screen.contains("29 of 30 stars")
   expect screen.contains("--seed 3")
   player.press("g")
+  expect player.screen().contains("lose 29 stars")
+  player.press("y")
   expect player.screen().contains("Course 1 of 10") and player.game.score.total() == 0
 }
 
@@ -305,7 +307,9 @@ fn did_as_labeled(label: Str, was: Game, now: Player) -> Bool {
     "watch a winning run" => game.is_replay and game.phase is :racing
     "help" => game.sheet is some(:rules)
     "play" | "back to the track" => game.sheet is none
-    "new game" => game == Game.new(game.seed)
+    "new game" if was.score.total() > 0 => game.sheet is some(:question) and game.score == was.score
+    "new game" | "start over" => game == Game.new(game.seed)
+    "back to the scores" => game.sheet is some(:scores) and game.score == was.score
     "quit" => now.session.has_quit()
     else => panic("this test doesn't know what {label} should do")
   }
@@ -324,7 +328,7 @@ fn keys_named(name: Str) -> List<Text> {
   }
 }
 
-type Move = flip | space | enter | hint | watch | slow | rules | scores | finish | win
+type Move = flip | space | enter | hint | watch | slow | rules | scores | new_game | finish | win
 type Moves = List<Move> where it.size <= 8
 
 fn Player.make(edit self, move: Move) {
@@ -337,6 +341,7 @@ fn Player.make(edit self, move: Move) {
     :slow => @press("s")
     :rules => @press("?")
     :scores => @press("\t")
+    :new_game => @press("g")
     :finish => {
       if @game.phase is not :racing { @press(" ") }
       while @game.phase is :racing { @game.tick() }
@@ -351,7 +356,7 @@ test "every key that a screen offers does what the screen says" (level: Level, m
   var player = Player.new(1, level)
   player.press("h".repeat(each(0, level.gates - 1, level.gates)))
   for move in moves { player.make(move) }
-  if each(false, true) { player.make(:finish) }
+  for move in each(List<Move>(), [:finish], [:win, :scores, :new_game]) { player.make(move) }
 
   (was, screen) = (copy player.game, player.screen())
   var offers = screen.lines()[23].trim().split_text("  ").map(offer => Text(offer))
@@ -589,6 +594,12 @@ test "g asks before it throws stars away, and only y does" {
   expect player.screen().contains("Course 1 of 10") and player.game.seed != 1
   player.press("\t")
   expect player.screen().contains(" 0 of 30")
+}
+
+test "q quits at the question" {
+  var player = Player.at_the_scores()
+  player.press("gq")
+  expect player.session.has_quit()
 }
 
 test "with no stars, g starts a new game at once" {
