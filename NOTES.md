@@ -1,12 +1,7 @@
 # Notes
 
 ## Open questions about the spec
-- Must Violet win every course? The spec only says that a course asks for an order or a tie. Going
-  by the title, every requested order here begins with Violet.
-- Does a color that reaches a gate on the very tick of a flip see the flip? Here it doesn't: the
-  screen already shows it in its lane by then.
-- Is a flip just after firing, before the first tick, a starting setting? Here it is, so a retry
-  keeps it. A retry could instead restore the gates as they were when Space was pressed.
+None.
 
 ## Rules that must always hold
 1. **The times add up.** A color's arrival time is exactly the sum of its delays along the route
@@ -29,13 +24,14 @@
 - A tick lasts 125 ms, or 375 ms in slow motion. Once every color has passed the last gate it lasts
   45 ms, and slowing or pausing no longer costs a star. Until then, firing in slow motion costs
   it, and so does any tick that comes in slow motion.
-- Violet comes last on every course if no gate is touched.
+- Violet leads every requested order, and comes last on every course if no gate is touched.
+- A flip on the very tick that a color reaches a gate is too late for that color.
 - A tie, and the first course, have exactly one winning way to set the gates, with no flip in
   flight.
 - In the generator's run, each flip in flight has a window of at least four ticks, and those flips
   are at least four ticks apart.
-- A retry keeps the gates as they were at the start, which lasts until the first tick. After a
-  replay, that's how the generator set them.
+- A flip before the first tick is a starting setting, even after firing, and a retry keeps it. After
+  a replay, a retry keeps the generator's starting settings.
 - A replay ignores the gate keys and is never a win. It counts as a hint, and a hint counts against
   that course for the rest of the game.
 - A win counts on the tick that the last color finishes, and leaving sooner earns nothing. The photo
