@@ -163,11 +163,6 @@ pub proof fn the_same_past_gives_the_same_finish(
 
   the_same_past_gives_the_same_lanes(track, a, b, time)
   the_same_past_gives_the_same_lanes(track, b, a, time)
-  prove every color: Color {
-    if journey(track, a, color).arrival <= time or journey(track, b, color).arrival <= time {
-      journey(track, a, color).legs == journey(track, b, color).legs
-    }
-  }
 }
 
 proof fn only_the_past_switches(flips: [Flip], gate: Int, start: Int, time: Int) {

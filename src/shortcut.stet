@@ -2,7 +2,7 @@
 // color takes at each gate, so the search tries those choices, and counts the flips that they need.
 import ./goal { Goal, Order }
 import ./light { Color, longest_delay }
-import ./race { Arrivals, Flip, Side, Stage, Track, arrivals, in_flight, journey, run_up, side_at }
+import ./race { Arrivals, Flip, Side, Stage, Track, arrivals, in_flight, journey, run_up }
 
 // The lane that each color takes at one gate. Each bit stands for one color.
 type Division = Int where 0 <= it < division_count
@@ -16,14 +16,7 @@ pub fn exists(track: Track, wanted: Goal, spare: Int) -> Bool {
     if wanted.is_met_by(arrivals(track, run)) and in_flight(run) <= spare { result }
   }
 
-  times: Arrivals = List.filled(7, run_up)
-  prove every run: List<Flip> {
-    if wanted.is_met_by(arrivals(track, run)) and in_flight(run) <= spare {
-      is_answer(run, track, wanted, 0, times, spare)
-    }
-  }
-
-  can_finish(track, wanted, 0, times, spare)
+  can_finish(track, wanted, 0, List.filled(7, run_up), spare)
 }
 
 // The same for the rest of the track, when the colors reach this gate at these times.
@@ -100,6 +93,8 @@ fn cross(stage: Stage, division: Division, times: Arrivals) -> Arrivals {
   Color.all.map(color => times[Int(color)] + stage.lane(side_of(division, color)).delay(color))
 }
 
+// The rest is the proof that the search misses no run.
+
 // Whether this winning run brings the colors to the gate at these times, and makes at most `spare`
 // flips in flight at that gate and the later ones.
 spec fn is_answer(
@@ -129,6 +124,7 @@ spec fn flips_met(run: [Flip], gate: Int, time: Int) -> Int {
   run.count(flip => flip.gate == gate and flip.time < time)
 }
 
+// The division that a run makes at this gate.
 spec fn division_in(run: [Flip], gate: Int, times: Arrivals) -> Int {
   claim 0 <= result < division_count
 
@@ -141,10 +137,12 @@ spec fn division_in(run: [Flip], gate: Int, times: Arrivals) -> Int {
     + 64 * (flips_met(run, gate, times[6]) % 2)
 }
 
+// The flips in flight at this gate.
 spec fn flips_at(run: [Flip], gate: Int) -> Int {
   run.count(flip => flip.time > 0 and flip.gate == gate)
 }
 
+// The flips in flight at this gate and the later ones.
 spec fn flips_from(run: [Flip], gate: Int) -> Int {
   run.count(flip => flip.time > 0 and flip.gate >= gate)
 }
@@ -154,11 +152,10 @@ proof fn each_bit_is_a_side(run: List<Flip>, gate: Int, times: Arrivals, divisio
 
   claim every color: Color {
     (side_of(division, color) is :bottom) == (flips_met(run, gate, times[Int(color)]) % 2 == 1)
-  } by {
-    cases color
   }
 }
 
+// A run makes at least as many flips at a gate as the search counts for its division.
 proof fn no_run_needs_fewer(
   run: List<Flip>,
   gate: Size,
@@ -175,10 +172,6 @@ proof fn no_run_needs_fewer(
   each_bit_is_a_side(run, gate, times, division)
   spec met = order.map(color => flips_met(run, gate, times[Int(color)]))
   prove every at in 1..7 { met[at - 1] <= met[at] }
-  prove every at in 1..7 {
-    if side_of(division, order[at - 1]) != side_of(division, order[at]) { met[at - 1] < met[at] }
-  }
-
   prove flips_needed(division, times, order) is not none
   turns_are_counted(division, times, order, met)
 
@@ -186,6 +179,7 @@ proof fn no_run_needs_fewer(
   prove met[6] - met[0] <= flips_at(run, gate)
 }
 
+// `met` is how many flips each color has met, in the order that they reach the gate.
 proof fn turns_are_counted(division: Division, times: Arrivals, order: Order, met: [Int]) {
   require met.size == 7
   require every at in 1..7 {
