@@ -67,9 +67,6 @@ pub fn Course.generate(edit rng: Rng, gates: GateCount, challenge: Challenge) ->
   }
 }
 
-// The flips that the generator made after the flash was fired.
-pub fn Course.splits(self) -> List<Flip> { @solution.filter(flip => flip.time > 0) }
-
 // The flips that the generator had made when its clock showed this time.
 pub fn Course.solution_until(self, time: Int) -> List<Flip> {
   @solution.filter(flip => flip.time <= time)

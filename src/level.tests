@@ -2,12 +2,15 @@ import ./light { Color }
 import ./race { Flip, Stage, arrivals }
 import ./runs
 
+// The flips that the generator made after the flash was fired.
+fn splits_of(made: Course) -> List<Flip> { made.solution.filter(flip => flip.time > 0) }
+
 test "every course has its level's gates and challenge" (seed: Int, level: Level) {
   made = level.course(seed)
   expect made.track.size == level.gates
   match level.challenge {
-    :tie => expect made.goal is :tie and made.splits().is_empty()
-    :splits(count) => expect made.goal is :order(_) and made.splits().size == count
+    :tie => expect made.goal is :tie and splits_of(made).is_empty()
+    :splits(count) => expect made.goal is :order(_) and splits_of(made).size == count
   }
 }
 
@@ -33,7 +36,7 @@ test "a player may be two ticks early or one late with each split" (seed: Int, l
 
   for run in runs { expect made.goal.is_met_by(arrivals(made.track, run)) }
 
-  splits = made.splits()
+  splits = splits_of(made)
   for at in 1..splits.size { expect splits[at].time - splits[at - 1].time >= 4 }
 }
 
@@ -50,6 +53,13 @@ test "setting the gates and leaving them wins in one way, or in none if a split 
   wins =
     runs.settings_of(level.gates).count(flips => made.goal.is_met_by(arrivals(made.track, flips)))
   expect wins == if level.challenge is :tie | :splits(0) { 1 } else { 0 }
+}
+
+test "a course that fewer flips would win is replaced" {
+  (seed, level, needed) = each((4, Level.final, 3), (3, Level.flip_back, 2))
+  made = level.course(seed)
+  expect splits_of(made).size == needed and made.goal.is_met_by(arrivals(made.track, made.solution))
+  expect not runs.can_be_won(made.track, made.goal, needed - 1)
 }
 
 test "a course that needs its flips is kept" {
