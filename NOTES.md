@@ -1,7 +1,10 @@
 # Notes
 
 ## Open questions about the spec
-None.
+- **Does "however the program ends" include a power cut in the middle of a race?** A race can't
+  both wait for the disk and never stutter. So what's saved in a running race survives any kill at
+  once, but a power cut only once the race stops or pauses. For a star, that's the half second from
+  the finish to the photo. A power cut never takes anything older.
 
 ## Rules that must always hold
 1. **The times add up.** A color's arrival time is exactly the sum of its delays along the route
@@ -16,9 +19,14 @@ None.
    isn't an order, and one tick apart isn't a tie.
 5. **Glass holds Violet back, and mirrors hold Red back.** Air treats all the colors alike.
 6. **When my colors have all finished as asked, I have the stars,** whatever I press next. Only
-   agreeing to a new game gives them up.
+   agreeing to forget that game gives them up.
 7. **Three stars mean a win without hints,** never slowed or held while there was something to
    steer.
+8. **A star that I've been shown is mine,** however the program ends, unless I agree to forget that
+   game or the screen says "not saved".
+9. **Quitting, being killed or changing games never wipes a saved hint, and never earns a star.**
+10. **Nothing that I do in one game changes another's stars, hints or course,** except agreeing to
+    forget it.
 
 ## Other rules
 - A tick lasts 125 ms, or 375 ms in slow motion. Once every color has passed the last gate it lasts
@@ -39,10 +47,37 @@ None.
   against later races.
 - Any course can be skipped, and each keeps its best stars. The cup needs a win on all ten.
 - Opening the rules or the scores pauses a race.
-- On the scores, g starts a new game. If I have any star it asks first, and says how many I'd lose.
-  Then y starts the new game, n, Enter or Escape goes back to the scores, q quits, and no other key
-  does anything.
 - Shrinking the terminal below 80 by 24, or Ctrl-Z, pauses a running race or replay just as Space
   does, and it then waits for Space. At any other time neither changes the game. In too small a
   terminal, the game's only key is q.
 - The photo is scaled to fit, and each lead is drawn a column longer, so that the narrowest shows.
+
+### My games
+- A game is known by its seed, and keeps its course, each course's best stars, and which courses
+  have had a hint or a replay. I return to that course before firing, with the gates at rest, no
+  hints showing and slow motion off.
+- The title page names the game, its course and its stars.
+- On the scores, g starts a new game at once, and never picks a seed that's listed.
+- A game with no star, hint or replay drops off the list when I go to another, by `--seed` too.
+- The list has no limit, and has the most recently entered first. A row has the seed, the course,
+  the stars out of 30 and a mark for the cup. The game that I'm in is marked, and starts
+  highlighted. Up and Down stop at the ends, and Escape or Tab goes back to the scores.
+- Enter on another game abandons any race. On the game that I'm in, it leaves the race as it was.
+- x always asks, naming the seed and the stars that I'd lose. Then y forgets the game, and n, Enter
+  or Escape keeps it. Both return to the same row of the list, or to its last. No other key but q
+  works there. On the game that I'm in, x isn't offered and does nothing.
+
+### Saving
+- A win, a hint, a replay, or entering a course or a game is saved before the screen shows it, and
+  being killed loses none of that. The program writes only in its folder.
+- Only one copy at a time may use the saves, even while it's suspended. A second says that the game
+  is already running. A copy that was killed blocks nothing.
+- If at the start the folder can't be found, made or used, or a save can't be understood, it says
+  why and suggests `--no-save`. It never replaces a save that it couldn't read. A save in progress
+  that a power cut left blank or cut short doesn't count as one, and the save before it is used.
+- Both of those print one line on standard error, leave the saves alone, and exit with 1, before
+  taking over the screen.
+- If saving fails during play, every screen says "not saved" until a save succeeds. It retries at
+  each later change to what's kept, and on quitting, by Ctrl-C or a signal too. If that last try
+  fails, it says so on standard error, and exits with 1, or by the signal that stopped it.
+- With `--no-save`, every screen says "not saved", games last until I quit, and q exits with 0.
