@@ -3,6 +3,7 @@
 import ./course { Course }
 import ./level { Level }
 import ./light { Color }
+import ./progress { Progress }
 import ./race { Arrivals, Flip, Journey, Side }
 import ./score { Score, Stars }
 
@@ -116,8 +117,24 @@ pub spec fn is_paused_from(was: Game, now: Game) -> Bool {
 pub fn Game.new(seed: Int) -> Game {
   claim result.phase is :setting_up and result.flips.is_empty()
 
-  Game { seed, level: :first_win, course: Level.first_win.course(seed) }
+  Game.resume(Progress.new(seed))
 }
+
+// Returns to a game's course before firing, with the gates at rest and no hints showing.
+pub fn Game.resume(kept: Progress) -> Game {
+  claim identical(result.progress(), kept)
+  claim result.phase is :setting_up and result.flips.is_empty() and result.hinted_gates == 0
+  claim result.sheet is none
+
+  Game {
+    seed: kept.seed,
+    level: kept.level,
+    course: kept.level.course(kept.seed),
+    score: kept.score,
+  }
+}
+
+pub fn Game.progress(self) -> Progress { Progress { seed: @seed, level: @level, score: @score } }
 
 pub fn Game.journey(self, color: Color) -> Journey { race.journey(@course.track, @flips, color) }
 

@@ -197,3 +197,17 @@ test "one flip in flight doesn't win a course that's made for more" {
   game.play(List.filled_by(switched, gate => Flip { time: 0, gate }) + [flip])
   expect game.phase is :photo and game.score.total() == 0
 }
+
+test "a game resumes on its course with its stars and hints, and nothing of its race" {
+  var game = Game.new(1)
+  game.play(game.course.solution)
+  game.carry_on()
+  game.hint()
+  game.flip(0)
+  game.fire_or_pause()
+  game.tick()
+
+  resumed = Game.resume(game.progress())
+  expect resumed == Game { ..game_at(1, :first_tie), score: game.score }
+  expect resumed.score.total() == 3 and resumed.score.hinted.has(:first_tie)
+}
