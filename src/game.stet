@@ -12,8 +12,8 @@ const photo_delay = 10
 
 pub type Phase = setting_up | racing | paused | photo
 
-// A page that covers the track. The question is whether to give up the stars for a new game.
-pub type Sheet = rules | scores | question
+// A page that covers the track. `row` is the highlighted game's place on the list.
+pub type Sheet = rules | scores | games(row: Size)
 
 pub type Game {
   pub readonly seed: Int,

@@ -7,6 +7,7 @@ import screen_io { ScreenIo }
 import terminal
 import extra/term_ui as ui
 import ./game { Game }
+import ./library { Library }
 import ./view
 
 // Steer a flash of seven colors to the finish in the order that each course asks for.
@@ -19,12 +20,14 @@ Options is cli.Cli { seed as "--seed N" }
 // How long the program has to finish after a signal such as SIGTERM.
 const time_to_stop = 5s
 
+data State { game: Game, library: Library }
+
 // Takes over the terminal, runs the view until it ends, and then puts the terminal back.
-fn run_on_screen(edit game: Game) -> ui.Ending {
+fn run_on_screen(edit state: State) -> ui.Ending {
   (ending, received) = terminal.full_screen(time_to_stop, screen => with ScreenIo = screen.io() {
     options = ui.Options { uses_mouse: false }
-    ui.run(edit game, options, (edit draft, edit provider) => with ui.View = edit provider {
-      view.show(edit draft)
+    ui.run(edit state, options, (edit draft, edit provider) => with ui.View = edit provider {
+      view.show(edit draft.game, edit draft.library)
     })
   })
 
@@ -35,9 +38,10 @@ fn run_on_screen(edit game: Game) -> ui.Ending {
 
 fn main() -> u8 {
   options = cli.read<Options>("violet") catch e { return cli.report(e) }
-  var game = Game.new(options.seed else view.random_seed())
-  game.open(:rules)
-  ending = run_on_screen(edit game) catch e {
+  library = Library.new()
+  var state = State { game: Game.new(options.seed else library.new_seed()), library }
+  state.game.open(:rules)
+  ending = run_on_screen(edit state) catch e {
     return io.report(1, "violet: can't use the terminal: {e}")
   }
 

@@ -3,6 +3,8 @@ import ./level { Level }
 
 pub const max_stars = 3
 
+pub const max_total = max_stars * Level.all.size
+
 pub type Stars = Int where 0 <= it <= max_stars
 
 pub type Score { best: Map<Level, Stars> = Map(), pub readonly hinted: Set<Level> = Set() }
@@ -12,6 +14,8 @@ pub fn Score.new() -> Score { Score {} }
 pub fn Score.stars(self, level: Level) -> Stars { @best.get(level) else 0 }
 
 pub fn Score.total(self) -> Int { Level.all.sum(level => @stars(level)) }
+
+pub fn Score.has_cup(self) -> Bool { Level.all.all(level => @stars(level) > 0) }
 
 // A hint can't be unseen, so it counts against every later win on that course.
 pub fn Score.note_hint(edit self, level: Level) { @hinted.add(level) }

@@ -1,11 +1,12 @@
 // The pages that cover the track: the rules, which are also the title page, the scores, and the
-// question before a new game.
+// list of games.
 import extra/tui { Frame, Style }
 import ./game { Game }
 import ./level { Level }
 import ./light { Color }
 import ./palette { bright, faint, filled, gold, ink, plain }
-import ./score { max_stars }
+import ./progress { Progress }
+import ./score { Score, max_total }
 
 const story = [
   "Violet is a little slower than Red in glass, and is tired of finishing last.",
@@ -25,6 +26,10 @@ const controls = [
   ("w", "watch a winning run"),
   ("Tab", "scores"),
 ]
+
+// The list of games shows this many at a time, from this row of the screen.
+const list_height = 17
+const list_row = 4
 
 pub fn draw_rules(edit frame: Frame) {
   // A rainbow that leans toward Violet, for once.
@@ -57,22 +62,60 @@ pub fn draw_scores(edit frame: Frame, game: Game) {
     frame.append(score.star_text(stars), gold)
   }
 
-  total = "{game.score.total()} of {max_stars * Level.all.size} stars"
-  palette.put_centered(edit frame, 17, total, gold)
+  palette.put_centered(edit frame, 17, total_text(game.score), gold)
   palette.put_centered(edit frame, 19, "To race these courses again: --seed {game.seed}", faint)
-  palette.put_keys(edit frame, [("Enter", "back to the track"), ("g", "new game"), ("q", "quit")])
+  palette.put_keys(edit frame, [
+    ("Enter", "back to the track"),
+    ("g", "new game"),
+    ("l", "my games"),
+    ("q", "quit"),
+  ])
 }
 
-pub fn draw_question(edit frame: Frame, game: Game) {
-  palette.put_centered(edit frame, 10, "Start a new game?", bright)
-  stars = game.score.total().with_noun("star", "stars")
-  palette.put_centered(edit frame, 12, "You would lose {stars}.", gold)
-  palette.put_keys(edit frame, [("y", "start over"), ("n", "back to the scores"), ("q", "quit")])
+// The first game is the one that the player is in.
+pub fn draw_games(edit frame: Frame, games: [Progress], highlighted: Size) {
+  palette.put_centered(edit frame, 2, "My games", Style { ..ink(:violet), bold: true })
+
+  // The list scrolls to keep the highlight in the middle, as far as its ends allow.
+  first = (highlighted - list_height / 2).clamp(0, max(games.size - list_height, 0))
+  end = min(first + list_height, games.size)
+  for at in first..end {
+    pointer = if at == highlighted { "›" } else { " " }
+    style = if at == highlighted { filled(plain) } else { plain }
+    frame.put(
+      3,
+      list_row + at - first,
+      "{pointer} {game_text(games[at], is_current: at == 0)} ",
+      style,
+    )
+  }
+
+  if first > 0 { frame.put(5, list_row - 1, "↑ {first} more", faint) }
+  if end < games.size {
+    frame.put(5, list_row + list_height, "↓ {games.size - end} more", faint)
+  }
+
+  var keys: List<(Text, Str)> = [("↑↓", "move"), ("Enter", "play")]
+  palette.put_keys(edit frame, keys + [("Esc", "back to the scores"), ("q", "quit")])
 }
+
+fn game_text(game: Progress, is_current: Bool) -> Text {
+  columns = [
+    "Game {game.seed}".pad_end("Game {Int.min_value()}".size),
+    "course {Int(game.level) + 1}".pad_end(9),
+    total_text(game.score).pad_start(14),
+    if game.score.has_cup() { "★ cup" } else { "     " },
+    if is_current { "◂ playing" } else { "         " },
+  ]
+
+  columns.join("  ")
+}
+
+fn total_text(score: Score) -> Text { "{score.total()} of {max_total} stars" }
 
 fn headline(game: Game) -> Text {
-  if game.score.total() == max_stars * Level.all.size { return "Violet is ultra." }
+  if game.score.total() == max_total { return "Violet is ultra." }
+  if game.score.has_cup() { return "Violet takes the Spectrum Cup!" }
   left = Level.all.count(level => game.score.stars(level) == 0)
-  if left == 0 { return "Violet takes the Spectrum Cup!" }
   "{left.with_noun("course", "courses")} to go for the Spectrum Cup"
 }

@@ -3,6 +3,7 @@ import extra/term_ui as ui
 import extra/tui { Frame }
 import ./game { Game, is_paused_from }
 import ./level { Level }
+import ./library { Library }
 import ./palette
 import ./photo_view
 import ./race { max_gates }
@@ -15,14 +16,12 @@ const slow_tick_time = 375ms
 // Once there's nothing left to steer, the race hurries to its finish.
 const hurried_tick_time = 45ms
 
-// Short enough to pass on to a friend.
-pub fn random_seed() -> Int { Random.below(1_000_000) }
-
 // This runs again after every key or timer, so change the state only inside a handler, or in a way
 // that can safely be repeated.
-pub fn show(edit game: Game) {
-  // No key takes a star away, unless the game has just asked.
-  claim if old game.sheet is not some(:question) { keeps_stars(old game, game) }
+pub fn show(edit game: Game, edit library: Library) {
+  // No key takes a star away from any game.
+  claim if is_listed(old game, old library) { keeps_stars(old library, library) }
+  claim is_listed(game, library)
 
   // Ctrl-Z is passed on, so that it suspends the program too.
   ui.intercept_keys(event => {
@@ -36,26 +35,35 @@ pub fn show(edit game: Game) {
 
     if columns < palette.columns or rows < palette.rows {
       game.pause()
+      library.note(game.progress())
       ui.text(
         "Let Violet Win needs {palette.columns} columns and {palette.rows} rows. Enlarge the terminal, or press q to quit."
       )
     } else {
       match game.sheet {
         none => handle_track_keys(edit game)
-        some(:rules | :scores) => handle_sheet_keys(edit game)
-        some(:question) => handle_answer(edit game)
+        some(:rules | :scores) => handle_sheet_keys(edit game, library)
+        some(:games(row)) => handle_list_keys(edit game, library, row)
       }
 
       if game.phase is :racing and ui.every("tick", tick_length(game)) { game.tick() }
-      ui.canvas((edit frame) => draw(edit frame, game))
+      library.note(game.progress())
+      ui.canvas((edit frame) => draw(edit frame, game, library))
     }
   })
 
   if is_typed('q') { ui.quit() }
 }
 
-spec fn keeps_stars(was: Game, now: Game) -> Bool {
-  every level: Level { now.score.stars(level) >= was.score.stars(level) }
+// Whether the list has the game that's being played at its top, and up to date.
+spec fn is_listed(game: Game, library: Library) -> Bool { library.games.first() == game.progress() }
+
+spec fn keeps_stars(was: Library, now: Library) -> Bool {
+  every seed: Int {
+    every level: Level {
+      now.progress(seed).score.stars(level) >= was.progress(seed).score.stars(level)
+    }
+  }
 }
 
 fn tick_length(game: Game) -> Duration {
@@ -73,11 +81,10 @@ fn is_typed(letter: Char) -> Bool {
   ui.is_pressed(:char(letter)) or ui.is_pressed(:char(letter.upper_ascii()))
 }
 
-fn handle_sheet_keys(edit game: Game) {
-  claim keeps_stars(old game, game)
-
-  if game.sheet is some(:scores) and is_typed('g') {
-    if game.score.total() > 0 { game.open(:question) } else { game = Game.new(random_seed()) }
+fn handle_sheet_keys(edit game: Game, library: Library) {
+  if game.sheet is some(:scores) {
+    if is_typed('g') { game = Game.new(library.new_seed()) }
+    if is_typed('l') { game.open(:games(0)) }
   }
 
   for key in [tui.Key.enter, :escape, :tab, :char(' '), :char('?')] {
@@ -85,13 +92,18 @@ fn handle_sheet_keys(edit game: Game) {
   }
 }
 
-fn handle_answer(edit game: Game) {
-  if is_typed('y') { game = Game.new(random_seed()) }
-  if is_typed('n') or ui.is_pressed(:enter) or ui.is_pressed(:escape) { game.open(:scores) }
+// The game that the player is in is on row 0.
+fn handle_list_keys(edit game: Game, library: Library, row: Size) {
+  if ui.is_pressed(:up) and row > 0 { game.open(:games(row - 1)) }
+  if ui.is_pressed(:down) and row + 1 < library.games.size { game.open(:games(row + 1)) }
+  if ui.is_pressed(:escape) or ui.is_pressed(:tab) { game.open(:scores) }
+  if ui.is_pressed(:enter) {
+    if row == 0 { game.close_sheet() } else { game = Game.resume(library.games[row]) }
+  }
 }
 
 fn handle_track_keys(edit game: Game) {
-  claim keeps_stars(old game, game)
+  claim every level: Level { game.score.stars(level) >= (old game).score.stars(level) }
 
   for gate in 0..max_gates {
     if ui.is_pressed(:char(Char(u8('1' + gate)))) { game.flip(gate) }
@@ -109,13 +121,13 @@ fn handle_track_keys(edit game: Game) {
   if ui.is_pressed(:tab) { game.open(:scores) }
 }
 
-fn draw(edit frame: Frame, game: Game) {
+fn draw(edit frame: Frame, game: Game, library: Library) {
   var page = Frame.new((palette.columns, palette.rows))
   palette.clear(edit page)
   match game.sheet {
     some(:rules) => sheet_view.draw_rules(edit page)
     some(:scores) => sheet_view.draw_scores(edit page, game)
-    some(:question) => sheet_view.draw_question(edit page, game)
+    some(:games(row)) => sheet_view.draw_games(edit page, library.games, row)
     none if game.phase is :photo => photo_view.draw(edit page, game)
     none => race_view.draw(edit page, game)
   }

@@ -1,7 +1,8 @@
+import ./screens { squeezed }
 import ./winnable
 
 // A game on a screen with no terminal.
-type Player { game: Game, session: ui.Session }
+type Player { game: Game, library: Library = Library.new(), session: ui.Session }
 
 fn Player.new(seed: Int, level: Level) -> Player {
   var player = Player { game: Game.new(seed), session: ui.Session.new((80, 24)) }
@@ -9,8 +10,15 @@ fn Player.new(seed: Int, level: Level) -> Player {
   player
 }
 
+// The same games on another screen, to try a key on.
+fn Player.twin(self) -> Player {
+  Player { game: @game, library: @library, session: ui.Session.new((80, 24)) }
+}
+
 fn Player.screen(edit self) -> Text {
-  @session.render((edit provider) => with ui.View = edit provider { show(edit @game) }).text()
+  @session
+    .render((edit provider) => with ui.View = edit provider { show(edit @game, edit @library) })
+    .text()
 }
 
 fn Player.press(edit self, keys: Str) {
@@ -90,15 +98,19 @@ test "the race waits while the terminal is too small" {
   expect player.game.clock == 0 and player.session.has_quit()
 }
 
-// Every key that types a character, and Enter, Tab and Escape.
+const up = "\x1b[A"
+const down = "\x1b[B"
+
+// Every key that types a character, and Enter, Tab, Escape, Up and Down.
 fn every_key() -> List<Text> {
-  List.filled_by(95, at => "{Char(u8(' ' + at))}") + ["\r", "\t", "\x1b"]
+  List.filled_by(95, at => "{Char(u8(' ' + at))}") + ["\r", "\t", "\x1b", up, down]
 }
 
 // A game on each of its screens, and in each state of a race.
 fn Player.anywhere() -> Player {
   var player = Player.new(1, :middle_split)
-  (keys, ticks) = each(("", 0), ("1 ", 3), ("1  ", 0), ("w", 3), (" ", 250), (" ?", 0), (" \t", 0))
+  (keys, ticks) =
+    each(("", 0), ("1 ", 3), ("1  ", 0), ("w", 3), (" ", 250), (" ?", 0), (" \t", 0), (" \tl", 0))
   player.press(keys)
   for _ in 0..ticks { player.game.tick() }
   player
@@ -106,7 +118,7 @@ fn Player.anywhere() -> Player {
 
 test "only quitting works while the terminal is too small" {
   var player = Player.anywhere()
-  var twin = Player { game: player.game, session: ui.Session.new((80, 24)) }
+  var twin = player.twin()
   if twin.game.phase is :racing { twin.press(" ") }
   (was, screen) = (copy twin.game, twin.screen())
   player.session.resize(each((79, 24), (80, 23), (200, 1), (1, 60)))
@@ -128,7 +140,7 @@ test "only quitting works while the terminal is too small" {
 
 test "a sheet holds the race still, and takes only its own keys" {
   var player = Player.new(1, :middle_split)
-  (opener, own_keys) = each(("?", "\r\t\x1b ?q"), ("\t", "\r\t\x1b ?qg"))
+  (opener, own_keys) = each(("?", "\r\t\x1b ?q"), ("\t", "\r\t\x1b ?qgl"), ("\tl", "\r\t\x1bq"))
   player.press(each(" ", "w") + opener)
   was = copy player.game
   expect was.phase is :paused and was.sheet is not none
@@ -253,9 +265,9 @@ test "winning all ten courses takes the cup, and g starts a new game" {
   expect screen.contains("Violet takes the Spectrum Cup!") and screen.contains("29 of 30 stars")
   expect screen.contains("--seed 3")
   player.press("g")
-  expect player.screen().contains("lose 29 stars")
-  player.press("y")
   expect player.screen().contains("Course 1 of 10") and player.game.score.total() == 0
+  player.press("\tl")
+  expect player.rows()[1] == "Game 3 course 10 29 of 30 stars ★ cup"
 }
 
 test "the cup needs a win on every course, and the scores list each one's stars" {
@@ -275,6 +287,9 @@ test "the cup needs a win on every course, and the scores list each one's stars"
   for at, line in screen.lines()[5..15] {
     expect line.ends_with(if at == skipped { "☆☆☆" } else { "★★★" })
   }
+
+  player.press("l")
+  expect player.rows()[0].contains("cup") == (skipped is none)
 }
 
 test "once every gate is hinted, no screen offers another hint" {
@@ -306,9 +321,13 @@ fn did_as_labeled(label: Str, was: Game, now: Player) -> Bool {
     "hide hints" => was.hinted_gates > 0 and game.hinted_gates == 0
     "watch a winning run" => game.is_replay and game.phase is :racing
     "help" => game.sheet is some(:rules)
+    "play" if was.sheet is some(:games(row)) and row > 0 =>
+      game.sheet is none and game.seed != was.seed
     "play" | "back to the track" => game.sheet is none
-    "new game" if was.score.total() > 0 => game.sheet is some(:question) and game.score == was.score
-    "new game" | "start over" => game == Game.new(game.seed)
+    "new game" => game.seed != was.seed and game == Game.new(game.seed)
+    "my games" => game.sheet is some(:games(0))
+    "move" =>
+      game.sheet is some(:games(_)) and (game.sheet != was.sheet or now.library.games.size == 1)
     "back to the scores" => game.sheet is some(:scores) and game.score == was.score
     "quit" => now.session.has_quit()
     else => panic("this test doesn't know what {label} should do")
@@ -316,7 +335,7 @@ fn did_as_labeled(label: Str, was: Game, now: Player) -> Bool {
 }
 
 // The keys that a name on the last row stands for.
-fn keys_named(name: Str) -> List<Text> {
+fn keys_named(name: Str, sheet: game.Sheet?) -> List<Text> {
   if name.strip_prefix("1-")?.to_int() is some(last) {
     return List.filled_by(last, at => "{at + 1}")
   }
@@ -324,11 +343,27 @@ fn keys_named(name: Str) -> List<Text> {
   match name {
     "Space" => [" "]
     "Enter" => ["\r"]
+    "Esc" => ["\x1b"]
+    "↑↓" => [if sheet is some(:games(0)) { down } else { up }]
     else => [name]
   }
 }
 
-type Move = flip | space | enter | hint | watch | slow | rules | scores | new_game | finish | win
+type Move =
+  | flip
+  | space
+  | enter
+  | hint
+  | watch
+  | slow
+  | rules
+  | scores
+  | new_game
+  | games
+  | down
+  | finish
+  | win
+
 type Moves = List<Move> where it.size <= 8
 
 fn Player.make(edit self, move: Move) {
@@ -342,6 +377,8 @@ fn Player.make(edit self, move: Move) {
     :rules => @press("?")
     :scores => @press("\t")
     :new_game => @press("g")
+    :games => @press("l")
+    :down => @press(down)
     :finish => {
       if @game.phase is not :racing { @press(" ") }
       while @game.phase is :racing { @game.tick() }
@@ -356,7 +393,8 @@ test "every key that a screen offers does what the screen says" (level: Level, m
   var player = Player.new(1, level)
   player.press("h".repeat(each(0, level.gates - 1, level.gates)))
   for move in moves { player.make(move) }
-  for move in each(List<Move>(), [:finish], [:win, :scores, :new_game]) { player.make(move) }
+  to_list: List<Move> = [:win, :scores, :new_game, :scores, :games]
+  for move in each(List<Move>(), [:finish], to_list, to_list + [:down]) { player.make(move) }
 
   (was, screen) = (copy player.game, player.screen())
   var offers = screen.lines()[23].trim().split_text("  ").map(offer => Text(offer))
@@ -364,8 +402,8 @@ test "every key that a screen offers does what the screen says" (level: Level, m
   if screen.contains("h to hide") { offers.push("h hide hints") }
   for offer in offers {
     (name, some(label)) = offer.cut(' ') else panic("{offer} has no label")
-    for key in keys_named(name) {
-      var trial = Player { game: was, session: ui.Session.new((80, 24)) }
+    for key in keys_named(name, was.sheet) {
+      var trial = player.twin()
       trial.press(key)
       expect did_as_labeled(label, was, trial)
     }
@@ -558,7 +596,7 @@ test "shrinking and Ctrl-Z do what Space does to a running race, and otherwise n
   player.press(each("", " ", "w"))
   for _ in 0..ticks { player.game.tick() }
 
-  var twin = Player { game: player.game, session: ui.Session.new((80, 24)) }
+  var twin = player.twin()
   if twin.game.phase is :racing { twin.press(" ") }
   _ = player.stall(each(Stall.shrink, :suspend))
   player.session.advance(10s)
@@ -574,56 +612,82 @@ fn Player.at_the_scores() -> Player {
   player
 }
 
-test "g asks before it throws stars away, and only y does" {
-  var player = Player.at_the_scores()
-  was = copy player.game
-  player.press("g")
-  question = player.screen()
-  expect question.contains("lose 3 stars") and question.contains("?")
+// The rows of the list of games that are in view.
+fn Player.rows(edit self) -> List<Text> {
+  screen = @screen()
+  screen.lines().filter(line => line.contains("Game ")).map(line => squeezed(line))
+}
 
-  for key in every_key().filter(key => not "ynq\r\x1b".contains(key.lower_ascii())) {
-    player.press(key)
-    expect player.screen() == question and not player.session.has_quit()
+test "g starts a new game at once, and the old one stays on the list" {
+  var player = Player.at_the_scores()
+  player.press(each("g", "G"))
+  seed = player.game.seed
+  expect seed != 1 and player.game == Game.new(seed) and player.screen().contains("Course 1 of 10")
+
+  player.press(each("\tl", "\tL"))
+  expect player.rows()
+    == ["› Game {seed} course 1 0 of 30 stars ◂ playing", "Game 1 course 1 3 of 30 stars"]
+}
+
+test "a game with no star, hint or replay drops off the list" {
+  var player = Player.new(1, :first_tie)
+  (keys, rows) = each(("", 1), ("1 ", 1), ("h", 2), ("w", 2))
+  player.press(keys + "\tg")
+  expect player.game.seed != 1 and player.game == Game.new(player.game.seed)
+  player.press("\tl")
+  expect player.rows().size == rows
+}
+
+test "choosing the game that I'm in leaves its race as it was" {
+  var player = Player.winning_until(each(2, 62, 73))
+  player.press("\t\r")
+  was = copy player.game
+  player.press("\tl\r")
+  expect player.game == was
+}
+
+test "changing games abandons a race, and keeps a hint" {
+  var player = Player.winning_until(62)
+  player.press("h\tg\tl{down}\r")
+  expect player.game.seed == 1 and player.game.phase is :setting_up and player.game.flips.is_empty()
+  expect player.game.score.total() == 0 and not player.screen().contains("»")
+  player.play_solution()
+  expect player.game.score.total() == 2
+}
+
+test "the list scrolls to keep the highlight in view, and stops at its ends" {
+  var player = Player.new(1, :first_win)
+  seeds = List.filled_by(40, at => at + 1) + [Int.min_value()]
+  for seed in seeds {
+    player.game = Game.new(seed)
+    player.press("h")
   }
 
-  player.press(each("n", "N", "\r", "\x1b"))
-  scores = player.screen()
-  expect player.game == was and scores.contains(" 3 of 30") and scores.contains("--seed 1\n")
-
-  player.press(each("gy", "GY"))
-  expect player.screen().contains("Course 1 of 10") and player.game.seed != 1
-  player.press("\t")
-  expect player.screen().contains(" 0 of 30")
+  player.press("\tl{up}")
+  expect player.rows()[0] == "› Game -9223372036854775808 course 1 0 of 30 stars ◂ playing"
+  for (key, order) in [(down, seeds.reversed()), (up, seeds)] {
+    for seed in order + [order[40]] {
+      rows = player.rows()
+      expect rows.size == 17 and rows.count(row => row.starts_with("›")) == 1
+      expect rows.any(row => row.starts_with("› Game {seed} "))
+      player.press(key)
+    }
+  }
 }
 
-test "q quits at the question" {
-  var player = Player.at_the_scores()
-  player.press("gq")
-  expect player.session.has_quit()
-}
-
-test "with no stars, g starts a new game at once" {
-  var player = Player.new(1, :first_tie)
-  player.press("\tg")
-  expect player.game.seed != 1 and player.game == Game.new(player.game.seed)
-}
-
-test "only y takes stars away, on a screen that says how many" (level: Level, moves: Moves) {
+test "no key takes stars away" (level: Level, moves: Moves) {
   var player = Player.new(1, level)
   player.press(each("", "hs"))
   player.make(:win)
   for move in moves { player.make(move) }
   if player.game.sheet is not none { player.press("\r") }
-  player.press(each("", "?", "\t", "\tg"))
+  player.press(each("", "?", "\t", "\tl", "\tg\tl{down}"))
 
-  (was, screen) = (copy player.game, player.screen())
-  stars = was.score.total()
-  is_asking = screen.contains(if stars == 1 { "lose 1 star." } else { "lose {stars} stars." })
+  stars = player.library.games.sum(kept => kept.score.total())
   for key in player.session.active_events() {
-    var trial = Player { game: was, session: ui.Session.new((80, 24)) }
+    var trial = player.twin()
     trial.session.send_event(key)
     _ = trial.screen()
-    expect (trial.game.score.total() < stars)
-      == (is_asking and key is :key(:char('y') | :char('Y'), _))
+    expect trial.library.games.sum(kept => kept.score.total()) == stars
   }
 }
