@@ -12,8 +12,9 @@ const photo_delay = 10
 
 pub type Phase = setting_up | racing | paused | photo
 
-// A page that covers the track. `row` is the highlighted game's place on the list.
-pub type Sheet = rules | scores | games(row: Size)
+// A page that covers the track. `row` is the highlighted game's place on the list, and the
+// question is whether to forget that game.
+pub type Sheet = rules | scores | games(row: Size) | question(row: Size)
 
 pub type Game {
   pub readonly seed: Int,

@@ -30,3 +30,7 @@ pub fn Library.note(edit self, current: Progress) {
   others = @games.filter(game => game.seed != current.seed and game.is_worth_keeping())
   @games = Frozen.of([current] + others)
 }
+
+pub fn Library.forget(edit self, seed: Int) {
+  @games = Frozen.of(@games.filter(game => game.seed != seed))
+}

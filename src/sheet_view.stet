@@ -1,5 +1,5 @@
-// The pages that cover the track: the rules, which are also the title page, the scores, and the
-// list of games.
+// The pages that cover the track: the rules, which are also the title page, the scores, the list
+// of games, and the question before one is forgotten.
 import extra/tui { Frame, Style }
 import ./game { Game }
 import ./level { Level }
@@ -96,7 +96,15 @@ pub fn draw_games(edit frame: Frame, games: [Progress], highlighted: Size) {
   }
 
   var keys: List<(Text, Str)> = [("↑↓", "move"), ("Enter", "play")]
+  if highlighted > 0 { keys.push(("x", "forget")) }
   palette.put_keys(edit frame, keys + [("Esc", "back to the scores"), ("q", "quit")])
+}
+
+pub fn draw_question(edit frame: Frame, game: Progress) {
+  palette.put_centered(edit frame, 10, "Forget game {game.seed} for good?", bright)
+  stars = game.score.total().with_noun("star", "stars")
+  palette.put_centered(edit frame, 12, "You would lose {stars}.", gold)
+  palette.put_keys(edit frame, [("y", "forget it"), ("n", "keep it"), ("q", "quit")])
 }
 
 fn game_text(game: Progress, is_current: Bool) -> Text {

@@ -19,8 +19,11 @@ const hurried_tick_time = 45ms
 // This runs again after every key or timer, so change the state only inside a handler, or in a way
 // that can safely be repeated.
 pub fn show(edit game: Game, edit library: Library) {
-  // No key takes a star away from any game.
-  claim if is_listed(old game, old library) { keeps_stars(old library, library) }
+  // No key takes a star away from any game, unless it has just asked.
+  claim if is_listed(old game, old library) and old game.sheet is not some(:question(_)) {
+    keeps_stars(old library, library)
+  }
+
   claim is_listed(game, library)
 
   // Ctrl-Z is passed on, so that it suspends the program too.
@@ -44,6 +47,7 @@ pub fn show(edit game: Game, edit library: Library) {
         none => handle_track_keys(edit game)
         some(:rules | :scores) => handle_sheet_keys(edit game, library)
         some(:games(row)) => handle_list_keys(edit game, library, row)
+        some(:question(row)) => handle_answer(edit game, edit library, row)
       }
 
       if game.phase is :racing and ui.every("tick", tick_length(game)) { game.tick() }
@@ -97,9 +101,19 @@ fn handle_list_keys(edit game: Game, library: Library, row: Size) {
   if ui.is_pressed(:up) and row > 0 { game.open(:games(row - 1)) }
   if ui.is_pressed(:down) and row + 1 < library.games.size { game.open(:games(row + 1)) }
   if ui.is_pressed(:escape) or ui.is_pressed(:tab) { game.open(:scores) }
+  if row > 0 and is_typed('x') { game.open(:question(row)) }
   if ui.is_pressed(:enter) {
     if row == 0 { game.close_sheet() } else { game = Game.resume(library.games[row]) }
   }
+}
+
+fn handle_answer(edit game: Game, edit library: Library, row: Size) {
+  if is_typed('y') {
+    library.forget(library.games[row].seed)
+    game.open(:games(min(row, library.games.size - 1)))
+  }
+
+  if is_typed('n') or ui.is_pressed(:enter) or ui.is_pressed(:escape) { game.open(:games(row)) }
 }
 
 fn handle_track_keys(edit game: Game) {
@@ -128,6 +142,7 @@ fn draw(edit frame: Frame, game: Game, library: Library) {
     some(:rules) => sheet_view.draw_rules(edit page)
     some(:scores) => sheet_view.draw_scores(edit page, game)
     some(:games(row)) => sheet_view.draw_games(edit page, library.games, row)
+    some(:question(row)) => sheet_view.draw_question(edit page, library.games[row])
     none if game.phase is :photo => photo_view.draw(edit page, game)
     none => race_view.draw(edit page, game)
   }

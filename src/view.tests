@@ -306,9 +306,9 @@ test "a replay doesn't offer to flip the gates" {
   expect not player.screen().contains("flip")
 }
 
-// Whether the key that turned `was` into `now` did what this label says.
-fn did_as_labeled(label: Str, was: Game, now: Player) -> Bool {
-  game = now.game
+// Whether the key that turned `earlier` into `now` did what this label says.
+fn did_as_labeled(label: Str, earlier: Player, now: Player) -> Bool {
+  (was, game, listed) = (earlier.game, now.game, earlier.library.games.size)
   match label {
     "flip" => game.flips.size == was.flips.size + 1
     "fire" | "go" => was.phase is not :racing and game.phase is :racing
@@ -325,9 +325,11 @@ fn did_as_labeled(label: Str, was: Game, now: Player) -> Bool {
       game.sheet is none and game.seed != was.seed
     "play" | "back to the track" => game.sheet is none
     "new game" => game.seed != was.seed and game == Game.new(game.seed)
+    "forget" => was.sheet is some(:games(row)) and game.sheet == :question(row)
+    "forget it" => game.sheet is some(:games(_)) and now.library.games.size == listed - 1
+    "keep it" => game.sheet is some(:games(_)) and now.library.games.size == listed
     "my games" => game.sheet is some(:games(0))
-    "move" =>
-      game.sheet is some(:games(_)) and (game.sheet != was.sheet or now.library.games.size == 1)
+    "move" => game.sheet is some(:games(_)) and (game.sheet != was.sheet or listed == 1)
     "back to the scores" => game.sheet is some(:scores) and game.score == was.score
     "quit" => now.session.has_quit()
     else => panic("this test doesn't know what {label} should do")
@@ -361,6 +363,7 @@ type Move =
   | new_game
   | games
   | down
+  | forget
   | finish
   | win
 
@@ -379,6 +382,7 @@ fn Player.make(edit self, move: Move) {
     :new_game => @press("g")
     :games => @press("l")
     :down => @press(down)
+    :forget => @press("x")
     :finish => {
       if @game.phase is not :racing { @press(" ") }
       while @game.phase is :racing { @game.tick() }
@@ -394,7 +398,8 @@ test "every key that a screen offers does what the screen says" (level: Level, m
   player.press("h".repeat(each(0, level.gates - 1, level.gates)))
   for move in moves { player.make(move) }
   to_list: List<Move> = [:win, :scores, :new_game, :scores, :games]
-  for move in each(List<Move>(), [:finish], to_list, to_list + [:down]) { player.make(move) }
+  ending = each(List<Move>(), [:finish], to_list, to_list + [:down], to_list + [:down, :forget])
+  for move in ending { player.make(move) }
 
   (was, screen) = (copy player.game, player.screen())
   var offers = screen.lines()[23].trim().split_text("  ").map(offer => Text(offer))
@@ -405,7 +410,7 @@ test "every key that a screen offers does what the screen says" (level: Level, m
     for key in keys_named(name, was.sheet) {
       var trial = player.twin()
       trial.press(key)
-      expect did_as_labeled(label, was, trial)
+      expect did_as_labeled(label, player, trial)
     }
   }
 }
@@ -675,19 +680,78 @@ test "the list scrolls to keep the highlight in view, and stops at its ends" {
   }
 }
 
-test "no key takes stars away" (level: Level, moves: Moves) {
+// The list, in a new game, with three stars in game 1.
+fn Player.at_the_list() -> Player {
+  var player = Player.at_the_scores()
+  player.press("g\tl")
+  player
+}
+
+test "x isn't offered on the game that I'm in, and does nothing" {
+  var player = Player.at_the_list()
+  list = player.screen()
+  player.press("xy")
+  expect player.screen() == list and not list.contains("x forget")
+}
+
+test "x asks before it forgets a game, and only y does" {
+  var player = Player.at_the_list()
+  player.press(down)
+  (was, list) = (copy player.game, player.screen())
+  player.press("x")
+  question = player.screen()
+  expect question.contains("game 1 for good?") and question.contains("lose 3 stars")
+
+  for key in every_key().filter(key => not "ynq\r\x1b".contains(key.lower_ascii())) {
+    player.press(key)
+    expect player.screen() == question and not player.session.has_quit()
+  }
+
+  player.press(each("n", "N", "\r", "\x1b"))
+  expect player.game == was and player.screen() == list
+
+  player.press(each("xy", "XY"))
+  expect player.rows() == ["› Game {was.seed} course 1 0 of 30 stars ◂ playing"]
+}
+
+test "x asks about a game with no stars too, and forgets just that one, hints and all" {
+  var player = Player.new(1, :first_win)
+  for seed in [1, 2, Int.min_value(), 4] {
+    player.game = Game.new(seed)
+    player.press("h")
+  }
+
+  player.press("\tl{down}x")
+  expect player.screen().contains("Forget game -9223372036854775808 for good?")
+  expect player.screen().contains("lose 0 stars")
+  player.press("y")
+  expect player.library.games.map(kept => kept.seed) == [4, 2, 1]
+  expect player.rows()[1].starts_with("› Game 2 ")
+  expect player.library.progress(Int.min_value()).score.hinted.is_empty()
+}
+
+test "q quits at the list and at the question" {
+  var player = Player.at_the_list()
+  player.press(each("q", "{down}xq"))
+  expect player.session.has_quit() and player.library.games.size == 2
+}
+
+test "only y takes stars away, on a screen that says how many" (level: Level, moves: Moves) {
   var player = Player.new(1, level)
   player.press(each("", "hs"))
   player.make(:win)
   for move in moves { player.make(move) }
-  if player.game.sheet is not none { player.press("\r") }
-  player.press(each("", "?", "\t", "\tl", "\tg\tl{down}"))
+  while player.game.sheet is not none { player.press("\r") }
+  player.press(each("", "?", "\t", "\tl", "\tg\tl{down}", "\tg\tl{down}x"))
 
-  stars = player.library.games.sum(kept => kept.score.total())
+  (stars, screen) = (player.library.progress(1).score.total(), player.screen())
+  is_asking = screen.contains("game 1 ")
+    and screen.contains(if stars == 1 { "lose 1 star." } else { "lose {stars} stars." })
   for key in player.session.active_events() {
     var trial = player.twin()
     trial.session.send_event(key)
     _ = trial.screen()
-    expect trial.library.games.sum(kept => kept.score.total()) == stars
+    expect (trial.library.progress(1).score.total() < stars)
+      == (is_asking and key is :key(:char('y') | :char('Y'), _))
   }
 }
