@@ -31,7 +31,7 @@ const controls = [
 const list_height = 17
 const list_row = 4
 
-pub fn draw_rules(edit frame: Frame) {
+pub fn draw_rules(edit frame: Frame, game: Game) {
   // A rainbow that leans toward Violet, for once.
   for color in Color.all {
     frame.put(4, 1 + Int(color), "┄┄┄───" + "━".repeat(6 + 4 * Int(color)), ink(color))
@@ -41,6 +41,8 @@ pub fn draw_rules(edit frame: Frame) {
   frame.put(46, 3, "L E T   ", bright)
   frame.append("V I O L E T", Style { ..ink(:violet), bold: true })
   frame.append("   W I N", bright)
+  frame.put(46, 5, "Game {game.seed}", plain)
+  frame.put(46, 6, "Course {Int(game.level) + 1}, with {total_text(game.score)}", gold)
 
   for at, line in story { frame.put(2, 9 + at, line, plain) }
   for at, (key, action) in controls {

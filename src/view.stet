@@ -139,7 +139,7 @@ fn draw(edit frame: Frame, game: Game, library: Library) {
   var page = Frame.new((palette.columns, palette.rows))
   palette.clear(edit page)
   match game.sheet {
-    some(:rules) => sheet_view.draw_rules(edit page)
+    some(:rules) => sheet_view.draw_rules(edit page, game)
     some(:scores) => sheet_view.draw_scores(edit page, game)
     some(:games(row)) => sheet_view.draw_games(edit page, library.games, row)
     some(:question(row)) => sheet_view.draw_question(edit page, library.games[row])

@@ -755,3 +755,16 @@ test "only y takes stars away, on a screen that says how many" (level: Level, mo
       == (is_asking and key is :key(:char('y') | :char('Y'), _))
   }
 }
+
+test "the title page names the game, its course and its stars" {
+  seed = each(1, Int.min_value())
+  var player = Player.new(seed, :first_win)
+  for _ in Level.all {
+    player.make(:win)
+    player.press("\r")
+  }
+
+  player.press("\r?")
+  screen = player.screen()
+  expect screen.contains("Game {seed}\n") and screen.contains("Course 10, with 30 of 30 stars\n")
+}
