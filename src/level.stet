@@ -1,4 +1,5 @@
 // The ten courses of a game, from the lessons to the final.
+import json { Json }
 import random
 import ./course { Challenge, Course, GateCount }
 
@@ -14,6 +15,8 @@ pub table Level | title: Str           | gates: GateCount | challenge: Challenge
   long_splits   | "Hall of mirrors"    | 4                | :splits(2)
   final         | "The Spectrum Cup"   | 4                | :splits(3)
 }
+
+pub Level is Json
 
 // What the player is told before firing.
 pub table advice(level: Level) -> Str {

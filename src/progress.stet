@@ -1,8 +1,11 @@
 // What's kept of a game. A race isn't.
+import json { Json }
 import ./level { Level }
 import ./score { Score }
 
 pub data Progress { seed: Int, level: Level, score: Score }
+
+pub Progress is Json
 
 pub fn Progress.new(seed: Int) -> Progress {
   Progress { seed, level: :first_win, score: Score.new() }

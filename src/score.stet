@@ -1,4 +1,5 @@
 // The stars that the player has earned on each course.
+import json { Json }
 import ./level { Level }
 
 pub const max_stars = 3
@@ -8,6 +9,8 @@ pub const max_total = max_stars * Level.all.size
 pub type Stars = Int where 0 <= it <= max_stars
 
 pub type Score { best: Map<Level, Stars> = Map(), pub readonly hinted: Set<Level> = Set() }
+
+pub Score is Json
 
 pub fn Score.new() -> Score { Score {} }
 
