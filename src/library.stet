@@ -1,13 +1,29 @@
-// The player's games.
+// The player's games, and when they're saved.
 import ./progress { Progress }
+import ./saves
+
+// How safe the list is. One that's `written` survives a kill, and one that's `durable` survives a
+// power cut too.
+pub type Status = changed | failed | written | durable
 
 pub type Library {
   // The most recently entered comes first. It's frozen because the view copies its state for every
   // key and tick.
   pub readonly games: Frozen<List<Progress>>,
+  // This is none if the games last only until the player quits.
+  folder: Path? = none,
+  pub readonly status: Status = :changed,
 }
 
 pub fn Library.new() -> Library { Library { games: Frozen.of([]) } }
+
+// Reads the saves, and writes them back to be sure that the folder can be used. The caller has to
+// hold its lock.
+pub fn Library.open(folder: Path) -> Library {
+  var library = Library { games: Frozen.of(saves.read(folder)), folder }
+  library.write(is_durable: true)
+  library
+}
 
 // A game that isn't listed is at its beginning.
 pub fn Library.progress(self, seed: Int) -> Progress {
@@ -29,8 +45,25 @@ pub fn Library.note(edit self, current: Progress) {
   if @games.first() == current { return }
   others = @games.filter(game => game.seed != current.seed and game.is_worth_keeping())
   @games = Frozen.of([current] + others)
+  @status = :changed
 }
 
 pub fn Library.forget(edit self, seed: Int) {
   @games = Frozen.of(@games.filter(game => game.seed != seed))
+  @status = :changed
+}
+
+// Saves any change. Waiting for the disk would make a race stutter, so that's put off until the
+// race stops. After a failure it does nothing until the next change.
+pub fn Library.save(edit self, is_racing: Bool) {
+  if @status is :changed or (@status is :written and not is_racing) {
+    @write(is_durable: not is_racing) catch _ {}  // The status shows the failure.
+  }
+}
+
+fn Library.write(edit self, is_durable: Bool) {
+  folder = @folder else return
+  @status = :failed
+  saves.write(folder, @games, is_durable)
+  @status = if is_durable { :durable } else { :written }
 }

@@ -4,15 +4,18 @@
 import cli
 import io
 import screen_io { ScreenIo }
+import settings
 import terminal
 import extra/term_ui as ui
 import ./game { Game }
 import ./library { Library }
+import ./saves
 import ./view
 
 // Steer a flash of seven colors to the finish in the order that each course asks for.
 data Options {
-  seed: Int?,  // play the courses that this number gives, in place of random ones
+  seed: Int?,     // continue or begin this game, in place of the last one
+  no_save: Bool,  // neither read nor write saves
 }
 
 Options is cli.Cli { seed as "--seed N" }
@@ -36,10 +39,32 @@ fn run_on_screen(edit state: State) -> ui.Ending {
   ending
 }
 
-fn main() -> u8 {
+pub fn main() -> u8 {
   options = cli.read<Options>("violet") catch e { return cli.report(e) }
-  library = Library.new()
-  var state = State { game: Game.new(options.seed else library.new_seed()), library }
+  if options.no_save { return play(Library.new(), options.seed) }
+
+  play_with_saves(options.seed) catch e {
+    reason: LogLine = match e {
+      saves.AlreadyRunning(_) => return io.report(1, "violet: the game is already running")
+      saves.NotUnderstood(save) => "can't understand {save.file}: {save.reason}"
+      settings.Invalid(problem) => "can't find a folder for saves: {problem}"
+      io.Error(problem) => "can't use the saves: {problem}"
+    }
+
+    io.report(1, "violet: {reason}. To play without saves, use --no-save.")
+  }
+}
+
+// If this fails, it does so before taking over the screen.
+fn play_with_saves(seed: Int?) -> u8 {
+  folder = saves.folder()
+  _lock = saves.lock(folder)
+  play(Library.open(folder), seed)
+}
+
+fn play(take library: Library, wanted_seed: Int?) -> u8 {
+  seed = wanted_seed else library.games.first()?.seed else library.new_seed()
+  var state = State { game: Game.resume(library.progress(seed)), library }
   state.game.open(:rules)
   ending = run_on_screen(edit state) catch e {
     return io.report(1, "violet: can't use the terminal: {e}")

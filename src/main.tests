@@ -1,11 +1,12 @@
 // These tests run the real main on a fake terminal. Time is simulated, so waiting takes no time.
 import sockets { FakeSignals }
-import system { FakeEnv, FakeLog, FakeStdin, FakeStdout }
+import system { FakeDisk, FakeEnv, FakeLog, FakeStdin, FakeStdout }
 import tasks
 import unix { FakeTerminal }
 import extra/tui
 
-with Env = FakeEnv.new(),
+with Env = FakeEnv { vars: Map.of_pairs([("HOME", "/home/violet")]) },
+  Fs, Disk, FileInfo, FileControl = FakeDisk.new(),
   Log = FakeLog.new(),
   Signals = FakeSignals.new(),
   Stdin = FakeStdin { input: [], stays_open: true },
@@ -89,4 +90,21 @@ test "a seed has to be a number" {
   run_as_written()
   Env.arguments = ["--seed", "violet"]
   expect main() == 2
+}
+
+test "saves go under XDG_STATE_HOME, or else under HOME, and --no-save writes nothing" {
+  run_as_written()
+  (state_home, folder) = each(("/state", "/state"), ("", "/home/violet/.local/state"))
+  Env.vars["XDG_STATE_HOME"] = state_home
+  no_save = each(false, true)
+  if no_save { Env.arguments = ["--no-save"] }
+  Stdin.after(1s, "\rhq")
+  expect main() == 0
+  expect Fs.files.keys() == if no_save { [] } else { ["{folder}/let-violet-win/games.json"] }
+}
+
+test "it says so if there's nowhere to save" {
+  Env.vars.clear()
+  expect main() == 1 and Stdout.out.is_empty()
+  expect Log.lines is [line] and line.contains("HOME") and line.contains("--no-save")
 }

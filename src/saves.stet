@@ -3,6 +3,7 @@
 // moved to `settled`, where it survives a power cut too. So if `newest` exists, it's the later one.
 import io
 import json { Json }
+import settings
 import ./progress { Progress }
 
 const settled = "games.json"
@@ -14,6 +15,23 @@ data Save { games: List<Progress> }
 Save is Json { is_saved = true }
 
 pub data NotUnderstood { file: Text, reason: LogLine }
+
+pub data AlreadyRunning {}
+
+// A copy that has just been killed may take a moment to let go of the lock.
+const lock_wait = 200ms
+
+pub fn folder() -> Path {
+  settings.path("XDG_STATE_HOME/let-violet-win")
+    else settings.path("HOME/.local/state/let-violet-win")
+    else fail settings.invalid("HOME", "neither it nor XDG_STATE_HOME is set")
+}
+
+// Makes the folder if it's missing, and keeps other copies out until the result is dropped.
+pub fn lock(folder: Path) -> io.Lock {
+  io.make_folders(folder)
+  io.lock("{folder}/", lock_wait) catch io.Error { reason: :busy, .. } { fail AlreadyRunning {} }
+}
 
 pub fn write(folder: Path, games: [Progress], is_durable: Bool) {
   io.save("{folder}/{newest}", json.encode(Save { games }) + "\n", durable: is_durable)

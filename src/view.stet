@@ -38,7 +38,7 @@ pub fn show(edit game: Game, edit library: Library) {
 
     if columns < palette.columns or rows < palette.rows {
       game.pause()
-      library.note(game.progress())
+      keep(game, edit library)
       ui.text(
         "Let Violet Win needs {palette.columns} columns and {palette.rows} rows. Enlarge the terminal, or press q to quit."
       )
@@ -51,7 +51,7 @@ pub fn show(edit game: Game, edit library: Library) {
       }
 
       if game.phase is :racing and ui.every("tick", tick_length(game)) { game.tick() }
-      library.note(game.progress())
+      keep(game, edit library)
       ui.canvas((edit frame) => draw(edit frame, game, library))
     }
   })
@@ -68,6 +68,12 @@ spec fn keeps_stars(was: Library, now: Library) -> Bool {
       now.progress(seed).score.stars(level) >= was.progress(seed).score.stars(level)
     }
   }
+}
+
+// This comes after the keys and the clock and before the drawing, so nothing is shown unsaved.
+fn keep(game: Game, edit library: Library) {
+  library.note(game.progress())
+  library.save(is_racing: game.phase is :racing)
 }
 
 fn tick_length(game: Game) -> Duration {

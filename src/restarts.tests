@@ -1,0 +1,243 @@
+// These tests run copies of the real main on one simulated machine, which begins with no saves.
+import tasks
+import extra/tui
+import server/scenarios { HostProcess, read_file, start_command, write_file }
+import ./main
+import ./screens { squeezed }
+
+with scenarios
+
+const save_folder = "/state/let-violet-win"
+const down = "\x1b[B"
+
+fn on_a_machine(scene: fn()) {
+  scenarios.run(main.main, autostart: false, settings: ["XDG_STATE_HOME=/state"], scene)
+}
+
+type Running { process: HostProcess, pane: tui.Pane, seen: Size = 0 }
+
+// Starts a copy, and waits for its title page.
+fn Running.new(arguments: Str) -> Running {
+  var running = Running {
+    process: start_command(arguments, has_terminal: true),
+    pane: tui.Pane.new(80, 24, 0),
+  }
+
+  running.wait_for("tired of finishing last")
+  running
+}
+
+fn Running.screen(edit self) -> Text {
+  output = @process.stdout_bytes()
+  _ = @pane.push(output[@seen..])
+  @seen = output.size
+  @pane.frame(0).text()
+}
+
+fn Running.wait_for(edit self, text: Str) {
+  for _ in 0..2000 {
+    if @screen().contains(text) { return }
+    _ = tasks.sleep(10ms)
+  }
+
+  expect @screen().contains(text)
+}
+
+fn Running.press(edit self, keys: Str, then: Str) {
+  @process.type_text(keys)
+  @wait_for(then)
+}
+
+// Wins the first course, and returns the stars that the photo shows.
+fn Running.win(edit self) -> Int {
+  @press("1 ", then: "PHOTO FINISH")
+  @screen().lines()[2].count("★")
+}
+
+// Opens the list of games from the track, and returns the rows that are in view.
+fn Running.list(edit self) -> List<Text> {
+  @press("\tl", then: "My games")
+  screen = @screen()
+  screen.lines().filter(line => line.contains("Game ")).map(line => squeezed(line))
+}
+
+fn Running.quit(self) {
+  @process.type_text("q")
+  expect @process.wait_for_exit(5s) == 0
+}
+
+fn Running.kill(self) {
+  @process.signal(:kill)
+  expect @process.wait_for_exit(5s) is not none
+}
+
+// Starts a copy, and leaves its title page.
+fn playing(arguments: Str) -> Running {
+  var running = Running(arguments)
+  running.press("\r", then: "Heading for")
+  running
+}
+
+test "a game continues on its course, with its stars and its gates at rest" {
+  on_a_machine(() => {
+    var first = playing("--seed 1")
+    expect first.win() == 3
+    first.press("\r", then: "Course 2 of 10")
+    at_rest = first.screen()
+    first.process.type_text("1")
+    first.quit()
+
+    var second = Running(each("", "--seed 1"))
+    expect second.screen().contains("Game 1\n")
+    expect second.screen().contains("Course 2, with 3 of 30 stars")
+    second.press("\r", then: "Heading for")
+    expect second.screen() == at_rest
+    lanes = at_rest.lines().filter(line => line.contains("×")).map(line => squeezed(line))
+    expect lanes == ["air glass ×2", "mirrors ×2 mirrors ×1"] and at_rest.count("▲") == 2
+  })
+}
+
+// Red finishes last. Tick 5 comes 625 ms after firing, and each later one takes 45 ms.
+test "a win is saved when the last color finishes, and not a tick sooner" {
+  on_a_machine(() => {
+    var first = playing("--seed 1")
+    stars = each(3, 0)
+    if stars == 3 {
+      first.press("1 ", then: "7th")
+      first.kill()
+    } else {
+      first.process.type_text("1 ")
+      _ = tasks.sleep(625ms + 45ms * (62 - 5) + 20ms)
+      expect first.screen().contains("6th") and not first.screen().contains("7th")
+      first.quit()
+    }
+
+    var second = Running("")
+    expect second.screen().contains("Course 1, with {stars} of 30 stars")
+    second.press("\r", then: "Space fire")
+  })
+}
+
+test "a kill doesn't wipe a hint or a replay, and a pause isn't held against me" {
+  on_a_machine(() => {
+    var first = playing("--seed 1")
+    (keys, shown) = each(("h", "»"), (" h", "»"), ("w", "take over"), ("1 ", "Space pause"))
+    first.press(keys, then: shown)
+    if keys == "1 " {
+      _ = tasks.sleep(300ms)
+      first.press(" ", then: "Paused")
+      first.quit()
+    } else {
+      first.kill()
+    }
+
+    var second = playing("")
+    expect not second.screen().contains("»")
+    expect second.win() == if keys == "1 " { 3 } else { 2 }
+  })
+}
+
+test "each game keeps its own stars, hints and course" {
+  on_a_machine(() => {
+    var first = playing("--seed 1")
+    expect first.win() == 3
+    first.quit()
+    for (seed, key, shown) in [(8, "h", "»"), (4, "n", "Course 2")] {
+      var other = playing("--seed {seed}")
+      other.press(key, then: shown)
+      other.quit()
+    }
+
+    var last = playing("")
+    expect last.list() == [
+      "› Game 4 course 2 0 of 30 stars ◂ playing",
+      "Game 8 course 1 0 of 30 stars",
+      "Game 1 course 1 3 of 30 stars",
+    ]
+
+    last.press(down.repeat(3) + "\r", then: "Heading for")
+    expect last.list()
+      == ["› Game 1 course 1 3 of 30 stars ◂ playing", "Game 8 course 1 0 of 30 stars"]
+    last.press(down + "\r", then: "Heading for")
+    expect last.win() == 2
+    expect last.list()
+      == ["› Game 8 course 1 2 of 30 stars ◂ playing", "Game 1 course 1 3 of 30 stars"]
+  })
+}
+
+test "a game that's forgotten stays so after a kill, and one that's kept stays too" {
+  on_a_machine(() => {
+    var first = playing("--seed 1")
+    expect first.win() == 3
+    first.press("\tg", then: "Heading for")
+    first.press("\tl{down}x", then: "Forget game 1 ")
+    (answer, stars) = each(("y", 0), ("n", 3))
+    first.press(answer, then: "My games")
+    first.kill()
+
+    var second = Running("--seed 1")
+    expect second.screen().contains("with {stars} of 30 stars")
+  })
+}
+
+// Expects a copy to exit with 1 before it takes over the screen, and returns its one line.
+fn refusal() -> Text {
+  process = start_command("--seed 2", has_terminal: true)
+  expect process.wait_for_exit(5s) == 1
+  expect process.stderr().lines().size == 1 and not process.terminal_output().contains("\x1b")
+  process.stderr()
+}
+
+test "only one copy at a time uses the saves, and one that was killed blocks nothing" {
+  on_a_machine(() => {
+    var first = playing("--seed 1")
+    expect first.win() == 3
+    saved = read_file("{save_folder}/games.json")
+    expect refusal().contains("already running")
+
+    var guest = Running("--no-save --seed 1")
+    expect guest.screen().contains("with 0 of 30 stars")
+    guest.press("\rhn", then: "Course 2 of 10")
+    guest.quit()
+    expect read_file("{save_folder}/games.json") == saved
+
+    first.kill()
+    var third = Running("")
+    expect third.screen().contains("Course 1, with 3 of 30 stars")
+  })
+}
+
+test "of copies that start together, just one runs" {
+  on_a_machine(() => {
+    copies = List.filled_by(3, seed => start_command("--seed {seed}", has_terminal: true))
+    _ = tasks.sleep(2s)
+    expect copies.count(process => process.exit_code() == 1) == 2
+    expect copies.count(process => process.exit_code() is none) == 1
+  })
+}
+
+test "a save that can't be understood is left as it is" {
+  on_a_machine(() => {
+    playing("--seed 1").quit()
+    path = "{save_folder}/{each("games.json", "games.new.json")}"
+    write_file(path, "junk")
+    line = refusal()
+    expect line.contains("can't understand") and line.contains(path) and line.contains("--no-save")
+    playing("--no-save").quit()
+    expect read_file(path) == "junk"
+  })
+}
+
+test "it says why if the folder can't be made or used" {
+  on_a_machine(() => {
+    reason = each("isn't a folder", "disk is full")
+    if reason == "disk is full" {
+      scenarios.set_disk_fault(:full)
+    } else {
+      write_file("/state", "")
+    }
+
+    line = refusal()
+    expect line.contains(reason) and line.contains("--no-save")
+  })
+}
