@@ -25,6 +25,8 @@ pub fn Library.open(folder: Path) -> Library {
   library
 }
 
+pub fn Library.is_saved(self) -> Bool { @status is :written | :durable }
+
 // A game that isn't listed is at its beginning.
 pub fn Library.progress(self, seed: Int) -> Progress {
   @games.first_where(game => game.seed == seed) else Progress.new(seed)
@@ -59,6 +61,11 @@ pub fn Library.save(edit self, is_racing: Bool) {
   if @status is :changed or (@status is :written and not is_racing) {
     @write(is_durable: not is_racing) catch _ {}  // The status shows the failure.
   }
+}
+
+// The last try, on quitting.
+pub fn Library.finish(edit self) {
+  if @status is not :durable { @write(is_durable: true) }
 }
 
 fn Library.write(edit self, is_durable: Bool) {

@@ -70,6 +70,8 @@ fn play(take library: Library, wanted_seed: Int?) -> u8 {
     return io.report(1, "violet: can't use the terminal: {e}")
   }
 
+  state.library.finish() catch e { return io.report(1, "violet: your games are not saved: {e}") }
+
   match ending {
     :quit => 0
     :interrupted => 130  // as a shell reports Ctrl-C

@@ -1,7 +1,7 @@
 // These tests run copies of the real main on one simulated machine, which begins with no saves.
 import tasks
 import extra/tui
-import server/scenarios { HostProcess, read_file, start_command, write_file }
+import server/scenarios { HostProcess, read_file, set_disk_fault, start_command, write_file }
 import ./main
 import ./screens { squeezed }
 
@@ -192,11 +192,12 @@ test "only one copy at a time uses the saves, and one that was killed blocks not
   on_a_machine(() => {
     var first = playing("--seed 1")
     expect first.win() == 3
+    expect not first.screen().contains("not saved")
     saved = read_file("{save_folder}/games.json")
     expect refusal().contains("already running")
 
     var guest = Running("--no-save --seed 1")
-    expect guest.screen().contains("with 0 of 30 stars")
+    expect guest.screen().contains("with 0 of 30 stars") and guest.screen().contains("not saved")
     guest.press("\rhn", then: "Course 2 of 10")
     guest.quit()
     expect read_file("{save_folder}/games.json") == saved
@@ -231,13 +232,98 @@ test "a save that can't be understood is left as it is" {
 test "it says why if the folder can't be made or used" {
   on_a_machine(() => {
     reason = each("isn't a folder", "disk is full")
-    if reason == "disk is full" {
-      scenarios.set_disk_fault(:full)
-    } else {
-      write_file("/state", "")
-    }
+    if reason == "disk is full" { set_disk_fault(:full) } else { write_file("/state", "") }
 
     line = refusal()
     expect line.contains(reason) and line.contains("--no-save")
+  })
+}
+
+// Wins the first course while saving fails, and returns at the photo.
+fn winning_unsaved() -> Running {
+  var running = playing("--seed 1")
+  set_disk_fault(each(scenarios.DiskFault.full, :error))
+  expect running.win() == 3 and running.screen().contains("not saved")
+  running
+}
+
+test "after saving fails, the next change saves all that was missed" {
+  on_a_machine(() => {
+    var first = winning_unsaved()
+    set_disk_fault(:ok)
+    first.press("\r", then: "Course 2 of 10")
+    expect not first.screen().contains("not saved")
+    first.kill()
+
+    var second = Running("")
+    expect second.screen().contains("Course 2, with 3 of 30 stars")
+  })
+}
+
+test "after saving fails, quitting tries again" {
+  on_a_machine(() => {
+    first = winning_unsaved()
+    set_disk_fault(:ok)
+    match each("q", "Ctrl-C", "SIGTERM", "SIGHUP") {
+      "q" => first.quit()
+      "Ctrl-C" => first.process.type_text("\x03")
+      "SIGTERM" => first.process.signal(:term)
+      else => first.process.signal(:hup)
+    }
+
+    expect first.process.wait_for_exit(5s) is not none
+    var second = Running("")
+    expect second.screen().contains("Course 1, with 3 of 30 stars")
+  })
+}
+
+test "if the last try fails too, it says so and exits with 1" {
+  on_a_machine(() => {
+    var first = playing("--seed 1")
+    set_disk_fault(:full)
+    expect first.win() == 3 and first.screen().contains("not saved")
+    first.process.type_text(each("q", "\x03"))
+    expect first.process.wait_for_exit(5s) == 1
+    expect first.process.stderr().lines() is [line] and line.contains("not saved")
+
+    set_disk_fault(:ok)
+    var second = Running("")
+    expect second.screen().contains("Game 1\n") and second.screen().contains("with 0 of 30 stars")
+  })
+}
+
+test "a slow disk doesn't hold up a race" {
+  on_a_machine(() => {
+    var first = playing("--seed 1")
+    set_disk_fault(:slow(500ms))
+    first.process.type_text("1 ")
+    _ = tasks.sleep(200ms)
+    first.process.type_text("h")
+
+    // This is just after tick 63, when Red finishes.
+    _ = tasks.sleep(425ms + 45ms * (63 - 5) + 20ms)
+    expect first.screen().contains("7th") and first.screen().contains("★★☆")
+    first.wait_for("PHOTO FINISH")
+  })
+}
+
+test "whatever fails, a star that was shown is mine, unless the screen says it's not saved" {
+  on_a_machine(() => {
+    var earlier = playing("--seed 8")
+    expect earlier.win() == 3
+    earlier.quit()
+
+    var first = playing("--seed 1")
+    first.press("1 ", then: "6th")
+    simulate(() => { _ = tasks.sleep(1s) })
+
+    screen = first.screen()
+    is_promised = screen.contains("PHOTO FINISH") and not screen.contains("not saved")
+    scenarios.power_loss()
+
+    var second = playing("")
+    rows = second.list()
+    expect rows[1] == "Game 8 course 1 3 of 30 stars"
+    expect rows[0].contains("Game 1 course 1 3 of 30") or not is_promised
   })
 }

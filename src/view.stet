@@ -16,6 +16,8 @@ const slow_tick_time = 375ms
 // Once there's nothing left to steer, the race hurries to its finish.
 const hurried_tick_time = 45ms
 
+const warning = "not saved"
+
 // This runs again after every key or timer, so change the state only inside a handler, or in a way
 // that can safely be repeated.
 pub fn show(edit game: Game, edit library: Library) {
@@ -39,6 +41,7 @@ pub fn show(edit game: Game, edit library: Library) {
     if columns < palette.columns or rows < palette.rows {
       game.pause()
       keep(game, edit library)
+      if not library.is_saved() { ui.text(warning) }
       ui.text(
         "Let Violet Win needs {palette.columns} columns and {palette.rows} rows. Enlarge the terminal, or press q to quit."
       )
@@ -151,6 +154,11 @@ fn draw(edit frame: Frame, game: Game, library: Library) {
     some(:question(row)) => sheet_view.draw_question(edit page, library.games[row])
     none if game.phase is :photo => photo_view.draw(edit page, game)
     none => race_view.draw(edit page, game)
+  }
+
+  // Every screen leaves this corner free.
+  if not library.is_saved() {
+    page.put(page.columns - 11, 1, " {warning} ", palette.filled(palette.bright))
   }
 
   palette.clear(edit frame)

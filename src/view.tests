@@ -1,7 +1,7 @@
 import ./screens { squeezed }
 import ./winnable
 
-// A game on a screen with no terminal.
+// A game on a screen with no terminal, and with no saves.
 type Player { game: Game, library: Library = Library.new(), session: ui.Session }
 
 fn Player.new(seed: Int, level: Level) -> Player {
@@ -61,7 +61,8 @@ test "the generator's run can be played with the keys" {
 
 test "the forecast follows the gates" {
   var player = Player.new(1, :first_win)
-  expect player.screen().contains("Wanted        V  ›  I  ›  B  ›  G  ›  Y  ›  O  ›  R\n")
+  expect player.screen()
+    .contains("Wanted        V  ›  I  ›  B  ›  G  ›  Y  ›  O  ›  R                  not saved\n")
   expect player.screen().contains("Heading for   R  ›  O  ›  Y  ›  G  ›  B  ›  I  ›  V\n")
   expect not player.screen().contains("on course")
   player.press("1")
@@ -701,6 +702,7 @@ test "x asks before it forgets a game, and only y does" {
   player.press("x")
   question = player.screen()
   expect question.contains("game 1 for good?") and question.contains("lose 3 stars")
+  expect question.contains("not saved")
 
   for key in every_key().filter(key => not "ynq\r\x1b".contains(key.lower_ascii())) {
     player.press(key)
@@ -767,4 +769,19 @@ test "the title page names the game, its course and its stars" {
   player.press("\r?")
   screen = player.screen()
   expect screen.contains("Game {seed}\n") and screen.contains("Course 10, with 30 of 30 stars\n")
+}
+
+test "with no saves, every screen says so, and the warning covers nothing" {
+  var player = Player.new(Int.min_value(), each(Level.all))
+  player.press("hs")
+  moves = each(List<Move>(), [:space], [:finish], [:win], [:rules], [:scores], [:scores, :games])
+  for move in moves { player.make(move) }
+  screen = player.screen()
+  expect screen.lines()[1].ends_with("  not saved") and screen.count("not saved") == 1
+  if player.game.sheet is none and player.game.course.goal is :tie {
+    expect screen.contains("a perfect tie")
+  }
+
+  player.session.resize(each((79, 24), (80, 1), (9, 5)))
+  expect player.screen().contains("not saved")
 }
