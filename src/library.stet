@@ -1,5 +1,5 @@
 // The player's games, and when they're saved.
-import ./progress { Progress }
+import ./progress { Progress, has_distinct_seeds }
 import ./saves
 
 // How safe the list is. One that's `written` survives a kill, and one that's `durable` survives a
@@ -14,6 +14,7 @@ pub type Library {
   folder: Path? = none,
   pub readonly status: Status = :changed,
 }
+  claim has_distinct_seeds(@games)
 
 pub fn Library.new() -> Library { Library { games: Frozen.of([]) } }
 
@@ -34,6 +35,8 @@ pub fn Library.progress(self, seed: Int) -> Progress {
 
 // A seed that isn't listed, and is short enough to pass on to a friend.
 pub fn Library.new_seed(self) -> Int {
+  claim every game in @games { game.seed != result }
+
   loop {
     // However long the list is, at least half of these are free.
     seed = Random.below(max(1_000_000, 2 * @games.size))
@@ -41,9 +44,19 @@ pub fn Library.new_seed(self) -> Int {
   }
 }
 
+// Whether this game is just as it was, or else had no star and no hint, and has dropped off.
+pub spec fn is_left_alone(was: Library, now: Library, seed: Int) -> Bool {
+  identical(now.progress(seed), was.progress(seed))
+    or (not was.progress(seed).is_worth_keeping() and every game in now.games { game.seed != seed })
+}
+
 // Puts the game that the player is in at the top. If they've left one with nothing in it, that one
 // drops off.
 pub fn Library.note(edit self, current: Progress) {
+  claim @games.first() == current
+  claim every seed: Int { seed == current.seed or is_left_alone(old self, self, seed) }
+  claim identical(self, old self) or @status is :changed
+
   if @games.first() == current { return }
   others = @games.filter(game => game.seed != current.seed and game.is_worth_keeping())
   @games = Frozen.of([current] + others)
@@ -51,6 +64,13 @@ pub fn Library.note(edit self, current: Progress) {
 }
 
 pub fn Library.forget(edit self, seed: Int) {
+  claim every game in @games { game.seed != seed }
+  claim every other: Int {
+    other == seed or identical(@progress(other), (old self).progress(other))
+  }
+
+  claim @status is :changed
+
   @games = Frozen.of(@games.filter(game => game.seed != seed))
   @status = :changed
 }
@@ -58,6 +78,11 @@ pub fn Library.forget(edit self, seed: Int) {
 // Saves any change. Waiting for the disk would make a race stutter, so that's put off until the
 // race stops. After a failure it does nothing until the next change.
 pub fn Library.save(edit self, is_racing: Bool) {
+  claim identical(@games, old @games)
+  claim @status is not :changed or @folder is none
+  claim if @is_saved() and not (old self).is_saved() { last saves.write(games: @games) returned _ }
+  claim before saves.write(_, _, is_durable) { is_durable == not is_racing }
+
   if @status is :changed or (@status is :written and not is_racing) {
     @write(is_durable: not is_racing) catch _ {}  // The status shows the failure.
   }

@@ -15,3 +15,9 @@ pub fn Progress.new(seed: Int) -> Progress {
 pub fn Progress.is_worth_keeping(self) -> Bool {
   Level.all.any(level => @score.stars(level) > 0 or @score.hinted.has(level))
 }
+
+pub spec fn has_distinct_seeds(games: [Progress]) -> Bool {
+  every later in 0..games.size {
+    every earlier in 0..later { games[earlier].seed != games[later].seed }
+  }
+}

@@ -4,7 +4,7 @@
 import io
 import json { Json }
 import settings
-import ./progress { Progress }
+import ./progress { Progress, has_distinct_seeds }
 
 const settled = "games.json"
 const newest = "games.new.json"
@@ -34,12 +34,17 @@ pub fn lock(folder: Path) -> io.Lock {
 }
 
 pub fn write(folder: Path, games: [Progress], is_durable: Bool) {
+  // Otherwise `read` would refuse it.
+  proved require has_distinct_seeds(games)
+
   io.save("{folder}/{newest}", json.encode(Save { games }) + "\n", durable: is_durable)
   if is_durable { io.rename("{folder}/{newest}", "{folder}/{settled}") }
 }
 
 // Both files are about to be replaced, so both have to be understood.
 pub fn read(folder: Path) -> List<Progress> {
+  claim if succeeds { has_distinct_seeds(result) }
+
   var games = List<Progress>()
   for name in [settled, newest] {
     path: Path = "{folder}/{name}"

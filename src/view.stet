@@ -3,9 +3,10 @@ import extra/term_ui as ui
 import extra/tui { Frame }
 import ./game { Game, is_paused_from }
 import ./level { Level }
-import ./library { Library }
+import ./library { Library, is_left_alone }
 import ./palette
 import ./photo_view
+import ./progress { Progress }
 import ./race { max_gates }
 import ./race_view
 import ./sheet_view
@@ -21,12 +22,11 @@ const warning = "not saved"
 // This runs again after every key or timer, so change the state only inside a handler, or in a way
 // that can safely be repeated.
 pub fn show(edit game: Game, edit library: Library) {
-  // No key takes a star away from any game, unless it has just asked.
   claim if is_listed(old game, old library) and old game.sheet is not some(:question(_)) {
-    keeps_stars(old library, library)
+    every seed: Int {
+      keeps_all((old library).progress(seed), library.progress(seed))
+    }
   }
-
-  claim is_listed(game, library)
 
   // Ctrl-Z is passed on, so that it suspends the program too.
   ui.intercept_keys(event => {
@@ -46,15 +46,7 @@ pub fn show(edit game: Game, edit library: Library) {
         "Let Violet Win needs {palette.columns} columns and {palette.rows} rows. Enlarge the terminal, or press q to quit."
       )
     } else {
-      match game.sheet {
-        none => handle_track_keys(edit game)
-        some(:rules | :scores) => handle_sheet_keys(edit game, library)
-        some(:games(row)) => handle_list_keys(edit game, library, row)
-        some(:question(row)) => handle_answer(edit game, edit library, row)
-      }
-
-      if game.phase is :racing and ui.every("tick", tick_length(game)) { game.tick() }
-      keep(game, edit library)
+      respond(edit game, edit library)
       ui.canvas((edit frame) => draw(edit frame, game, library))
     }
   })
@@ -62,19 +54,86 @@ pub fn show(edit game: Game, edit library: Library) {
   if is_typed('q') { ui.quit() }
 }
 
+// Handles the game's keys and its clock, and saves what they change.
+fn respond(edit game: Game, edit library: Library) {
+  // No key takes a star or a hint from any game, except from one that it has just asked about.
+  claim if is_listed(old game, old library) {
+    every seed: Int {
+      is_asked_about(old game, old library, seed)
+        or keeps_all((old library).progress(seed), library.progress(seed))
+    }
+  }
+
+  // Nor does it change any other game.
+  claim if is_listed(old game, old library) {
+    every seed: Int {
+      seed == (old game).seed
+        or seed == game.seed
+        or is_asked_about(old game, old library, seed)
+        or is_left_alone(old library, library, seed)
+    }
+  }
+
+  // A star is gained only by a race that has just been won, in that game and on that course.
+  claim if is_listed(old game, old library) {
+    every seed: Int {
+      every level: Level {
+        library.progress(seed).score.stars(level) <= (old library).progress(seed).score.stars(level)
+          or (seed == game.seed and level == game.level and game.is_won())
+      }
+    }
+  }
+
+  // Changing games changes nothing in the one that's entered.
+  claim if game.seed != (old game).seed { game.progress() == (old library).progress(game.seed) }
+  claim is_listed(game, library)
+
+  match game.sheet {
+    none => handle_track_keys(edit game)
+    some(:rules | :scores) => handle_sheet_keys(edit game, library)
+    some(:games(row)) => handle_list_keys(edit game, library, row)
+    some(:question(row)) => handle_answer(edit game, edit library, row)
+  }
+
+  prove if is_listed(old game, old library) {
+    keeps_all((old library).progress(game.seed), game.progress()) and every level: Level {
+      game.score.stars(level) == (old library).progress(game.seed).score.stars(level)
+    }
+  }
+
+  if game.phase is :racing and ui.every("tick", tick_length(game)) { game.tick() }
+  keep(game, edit library)
+}
+
 // Whether the list has the game that's being played at its top, and up to date.
 spec fn is_listed(game: Game, library: Library) -> Bool { library.games.first() == game.progress() }
 
-spec fn keeps_stars(was: Library, now: Library) -> Bool {
-  every seed: Int {
-    every level: Level {
-      now.progress(seed).score.stars(level) >= was.progress(seed).score.stars(level)
-    }
+spec fn is_asked_about(game: Game, library: Library, seed: Int) -> Bool {
+  game.sheet is some(:question(row)) and library.games.get(row)?.seed == seed
+}
+
+spec fn keeps_all(was: Progress, now: Progress) -> Bool {
+  every level: Level {
+    now.score.stars(level) >= was.score.stars(level)
+      and (now.score.hinted.has(level) or not was.score.hinted.has(level))
   }
+}
+
+// Whether the player is still in the same game, or has entered one just as the list has it.
+spec fn stays_or_enters(was: Game, now: Game, library: Library) -> Bool {
+  identical(now.progress(), was.progress())
+    or (identical(now.progress(), library.progress(now.seed)) and now.phase is :setting_up)
 }
 
 // This comes after the keys and the clock and before the drawing, so nothing is shown unsaved.
 fn keep(game: Game, edit library: Library) {
+  claim is_listed(game, library)
+  claim keeps_all(game.progress(), library.progress(game.seed))
+  claim keeps_all(library.progress(game.seed), game.progress())
+  claim every seed: Int {
+    seed == game.seed or is_left_alone(old library, library, seed)
+  }
+
   library.note(game.progress())
   library.save(is_racing: game.phase is :racing)
 }
@@ -95,6 +154,8 @@ fn is_typed(letter: Char) -> Bool {
 }
 
 fn handle_sheet_keys(edit game: Game, library: Library) {
+  claim stays_or_enters(old game, game, library)
+
   if game.sheet is some(:scores) {
     if is_typed('g') { game = Game.new(library.new_seed()) }
     if is_typed('l') { game.open(:games(0)) }
@@ -107,6 +168,8 @@ fn handle_sheet_keys(edit game: Game, library: Library) {
 
 // The game that the player is in is on row 0.
 fn handle_list_keys(edit game: Game, library: Library, row: Size) {
+  claim stays_or_enters(old game, game, library)
+
   if ui.is_pressed(:up) and row > 0 { game.open(:games(row - 1)) }
   if ui.is_pressed(:down) and row + 1 < library.games.size { game.open(:games(row + 1)) }
   if ui.is_pressed(:escape) or ui.is_pressed(:tab) { game.open(:scores) }
@@ -126,7 +189,8 @@ fn handle_answer(edit game: Game, edit library: Library, row: Size) {
 }
 
 fn handle_track_keys(edit game: Game) {
-  claim every level: Level { game.score.stars(level) >= (old game).score.stars(level) }
+  claim game.seed == (old game).seed and keeps_all((old game).progress(), game.progress())
+  claim every level: Level { game.score.stars(level) == (old game).score.stars(level) }
 
   for gate in 0..max_gates {
     if ui.is_pressed(:char(Char(u8('1' + gate)))) { game.flip(gate) }
@@ -145,6 +209,9 @@ fn handle_track_keys(edit game: Game) {
 }
 
 fn draw(edit frame: Frame, game: Game, library: Library) {
+  // The list has all that's shown, so its status is true of the screen.
+  proved require is_listed(game, library)
+
   var page = Frame.new((palette.columns, palette.rows))
   palette.clear(edit page)
   match game.sheet {
