@@ -22,6 +22,7 @@ const warning = "not saved"
 // This runs again after every key or timer, so change the state only inside a handler, or in a way
 // that can safely be repeated.
 pub fn show(edit game: Game, edit library: Library) {
+  // Nothing takes a star or a hint away, unless the game has just asked.
   claim if is_listed(old game, old library) and old game.sheet is not some(:question(_)) {
     every seed: Int {
       keeps_all((old library).progress(seed), library.progress(seed))
