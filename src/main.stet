@@ -66,14 +66,13 @@ fn play(take library: Library, wanted_seed: Int?) -> u8 {
   seed = wanted_seed else library.games.first()?.seed else library.new_seed()
   var state = State { game: Game.resume(library.progress(seed)), library }
   state.game.open(:rules)
-  ending = run_on_screen(edit state) catch e {
-    return io.report(1, "violet: can't use the terminal: {e}")
+  code: u8 = match run_on_screen(edit state) {
+    :quit => 0
+    :interrupted => 130  // as a shell reports Ctrl-C
+  } catch e {
+    io.report(1, "violet: can't use the terminal: {e}")
   }
 
   state.library.finish() catch e { return io.report(1, "violet: your games are not saved: {e}") }
-
-  match ending {
-    :quit => 0
-    :interrupted => 130  // as a shell reports Ctrl-C
-  }
+  code
 }
