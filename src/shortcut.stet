@@ -172,7 +172,6 @@ proof fn no_run_needs_fewer(
   each_bit_is_a_side(run, gate, times, division)
   spec met = order.map(color => flips_met(run, gate, times[Int(color)]))
   prove every at in 1..7 { met[at - 1] <= met[at] }
-  prove flips_needed(division, times, order) is not none
   turns_are_counted(division, times, order, met)
 
   // The first color has met every starting setting, so the further flips were made in flight.
