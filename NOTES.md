@@ -1,16 +1,16 @@
 # Notes
 
 ## Open questions about the spec
-- **Does "however the program ends" include a power cut in the middle of a race?** A race can't
-  both wait for the disk and never stutter. So what's saved in a running race survives any kill at
-  once, but a power cut only once the race stops or pauses. For a star, that's the half second from
-  the finish to the photo. A power cut never takes anything older.
+- **Should u take back a flip that a color has already met?** "Take back a flip" makes no exception
+  for one. But the race could then only go as it would have without that flip if the color changed
+  lanes after passing the gate, which rule 2 forbids. So u does nothing there, and isn't offered.
+  The gate's own key still turns it for the colors to come.
 
 ## Rules that must always hold
 1. **The times add up.** A color's arrival time is exactly the sum of its delays along the route
    that it took.
-2. **A gate only turns the colors that reach it while it's switched.** Flipping it never changes
-   anything for a color that has already passed it.
+2. **A gate only turns the colors that reach it while it's switched.** Flipping it, or taking a
+   flip back, never changes anything for a color that has already passed it.
 3. **Every course can be won with the keys in the number of flips that it's made for, and never in
    fewer,** however the gates start and however narrow the windows. That's one flip in flight on
    courses 3 and 6, two on 4, 7 and 9, and three on 10. What a course asks for comes from a run that
@@ -23,10 +23,13 @@
 7. **Three stars mean a win without hints,** never slowed or held while there was something to
    steer.
 8. **A star that I've been shown is mine,** however the program ends, unless I agree to forget that
-   game or the screen says "not saved".
+   game or the screen says "not saved". The one exception is a power cut that comes before a race
+   has stopped or paused. It may lose that race's win or hint, and nothing older.
 9. **Quitting, being killed or changing games never wipes a saved hint, and never earns a star.**
 10. **Nothing that I do in one game changes another's stars, hints or course,** except agreeing to
     forget it.
+11. **Once u has taken a flip back, the race goes exactly as it would have without that flip.**
+12. **u never takes back a star, a hint, a replay, or the cost of slowing or pausing.**
 
 ## Other rules
 - A tick lasts 125 ms, or 375 ms in slow motion. Once every color has passed the last gate it lasts
@@ -51,6 +54,18 @@
   does, and it then waits for Space. At any other time neither changes the game. In too small a
   terminal, the game's only key is q.
 - The photo is scaled to fit, and each lead is drawn a column longer, so that the narrowest shows.
+
+### Taking back a flip
+- On the track, u takes back my latest flip, then the one before, and so on. There's no redo. It
+  works before firing, in a race and while paused, and never moves the clock, fires, pauses, resumes
+  or costs a star.
+- A color has met a flip once it has reached that gate on a later tick. While the latest flip is one
+  that has been met, u does nothing, and doesn't skip to an earlier one.
+- After a retry, u takes back the starting settings, latest first. Those kept from a replay count as
+  made from left to right. One that I've taken back is gone for the next retry too.
+- Going to another course or game leaves nothing to take back. In a replay, at the photo and on every
+  other screen, u does nothing.
+- The row of keys offers "u undo" exactly when it would do something, and always fits 80 columns.
 
 ### My games
 - A game is known by its seed, and keeps its course, each course's best stars, and which courses
