@@ -52,8 +52,8 @@ pub type Game {
   claim every method except [retry, watch, skip] {
     if old @phase is not :photo { continues(old self, self) }
   }
-  // While the player's own race goes on, nothing but a flip moves a gate.
-  claim every method except [flip, retry, watch, skip] {
+  // While the player's own race goes on, nothing moves a gate but a flip, or taking one back.
+  claim every method except [flip, undo, retry, watch, skip] {
     if old @phase is not :photo and not old @is_replay { @flips == old @flips }
   }
   // Help that's showing has been counted, and a hint is never forgotten.
@@ -178,6 +178,19 @@ pub fn Game.flip(edit self, gate: Size) {
   @flips.push(Flip { time: @clock, gate })
   proof race.the_same_past_gives_the_same_lanes(@course.track, old @flips, @flips, @clock)
   proof race.the_same_past_gives_the_same_finish(@course.track, old @flips, @flips, @clock)
+}
+
+// Whether the player's latest flip can be taken back. It can't once a color has met it, since that
+// color would have to change lanes behind the gate.
+pub fn Game.can_undo(self) -> Bool {
+  if @phase is :photo or @is_replay { return false }
+  latest = @flips.last() else return false
+  not Color.all.any(color => latest.time < @journey(color).legs[latest.gate].start <= @clock)
+}
+
+// Takes the latest flip out of the log, as though it had never been made.
+pub fn Game.undo(edit self) {
+  if @can_undo() { _ = @flips.pop() }
 }
 
 pub fn Game.fire_or_pause(edit self) {

@@ -211,3 +211,104 @@ test "a game resumes on its course with its stars and hints, and nothing of its 
   expect resumed == Game { ..game_at(1, :first_tie), score: game.score }
   expect resumed.score.total() == 3 and resumed.score.hinted.has(:first_tie)
 }
+
+fn Game.run_until(edit self, tick: Int) {
+  while @phase is :racing and @clock < tick { @tick() }
+}
+
+// On this course Violet is the first to reach gate 2, on tick 25, and Red the last, on tick 49.
+test "a flip can be taken back until a color meets it, and not a tick later" {
+  (flipped_at, undone_at, works) = each(
+    (0, 24, true),
+    (0, 25, false),
+    (24, 25, false),
+    (25, 28, true),
+    (25, 29, false),
+    (48, 49, false),
+    (49, 60, true),
+  )
+
+  var game = game_at(1, :first_split)
+  game.fire_or_pause()
+  var without = copy game
+  game.run_until(flipped_at)
+  game.flip(1)
+  game.run_until(undone_at)
+  without.run_until(undone_at)
+
+  was = copy game
+  game.undo()
+  expect was.can_undo() == works and game == if works { without } else { was }
+}
+
+test "undo doesn't skip a flip that has been met, to take back an earlier one" {
+  var game = game_at(1, :first_split)
+  for gate in [1, 0] { game.flip(Size(gate)) }
+  game.fire_or_pause()
+  game.run_until(10)
+  was = copy game
+  game.undo()
+  expect game == was
+}
+
+test "the settings that a retry keeps from a replay are taken back from right to left" (
+  seed: Int,
+  level: Level,
+) {
+  var game = game_at(seed, level)
+  game.watch()
+  game.run_until(60)
+  game.retry()
+  for gate in reverse 0..level.gates {
+    if game.open_side(gate) is :bottom { game.undo() }
+    expect game.open_side(gate) is :top
+  }
+
+  expect not game.can_undo()
+}
+
+type Move = flip(GateKey) | undo | wait(Wait) | space | slow | hint
+type Moves = List<Move> where it.size <= 20
+
+fn Game.make(edit self, move: Move) {
+  match move {
+    :flip(gate) => @flip(gate)
+    :undo => @undo()
+    :wait(ticks) => for _ in 0..ticks { @tick() }
+    :space => @fire_or_pause()
+    :slow => @toggle_slow_motion()
+    :hint => @hint()
+  }
+}
+
+// The lanes that each color has entered so far.
+fn Game.lanes_entered(self) -> List<List<race.Leg>> {
+  Color.all.map(color => @journey(color).legs.filter(leg => leg.start <= @clock))
+}
+
+// A plain model from the ticket's words: strike the flip out of the moves, and play them all again.
+test "undo leaves the game as though the flip had never been made, unless that changes the past" (
+  seed: Int,
+  level: Level,
+  moves: Moves,
+) {
+  start = game_at(seed, level)
+  var game = copy start, made = List<Move>()
+  for move in each(List<Move>(), [:space]) + moves + [:undo, :undo] {
+    if game.phase is :photo { break }
+    var expected = copy game
+    if move is not :undo {
+      made.push(move)
+      expected.make(move)
+    } else if made.find_last_where(other => other is :flip(gate) and gate < level.gates)
+        is some(at) {
+      rest = made[..at] + made[at + 1..]
+      var without = copy start
+      for other in rest { without.make(other) }
+      if without.lanes_entered() == game.lanes_entered() { (expected, made) = (without, rest) }
+    }
+
+    game.make(move)
+    expect game == expected
+  }
+}
