@@ -102,10 +102,12 @@ fn keys(game: Game) -> List<(Text, Str)> {
     offers.push((if gates == 1 { "1" } else { "1-{gates}" }, "flip"))
   }
 
+  if game.can_undo() { offers.push(("u", "undo")) }
+
   offers + [
     ("Space", space),
     ("r", "retry"),
-    ("s", if game.is_slow_motion { "full speed" } else { "slow" }),
+    ("s", if game.is_slow_motion { "fast" } else { "slow" }),
     hint_key(game),
     ("?", "help"),
     ("q", "quit"),

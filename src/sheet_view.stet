@@ -18,6 +18,7 @@ const story = [
 
 const controls = [
   ("1-4", "flip a gate, at any time"),
+  ("u", "undo a flip no color has met"),
   ("Space", "fire the flash, or pause"),
   ("r", "retry"),
   ("n p", "next or previous course"),
@@ -46,12 +47,12 @@ pub fn draw_rules(edit frame: Frame, game: Game) {
 
   for at, line in story { frame.put(2, 9 + at, line, plain) }
   for at, (key, action) in controls {
-    frame.put(6 + 40 * (at / 4), 15 + at % 4, key.pad_end(7), bright)
+    frame.put(6 + 40 * (at / 5), 15 + at % 5, key.pad_end(7), bright)
     frame.append(action, plain)
   }
 
   stars = "★ for a win, ★ more without hints, and ★ more without slowing or pausing."
-  palette.put_centered(edit frame, 20, stars, gold)
+  palette.put_centered(edit frame, 21, stars, gold)
   palette.put_keys(edit frame, [("Enter", "play"), ("q", "quit")])
 }
 

@@ -197,6 +197,7 @@ fn handle_track_keys(edit game: Game) {
     if ui.is_pressed(:char(Char(u8('1' + gate)))) { game.flip(gate) }
   }
 
+  if is_typed('u') { game.undo() }
   if ui.is_pressed(:char(' ')) { game.fire_or_pause() }
   if ui.is_pressed(:enter) { game.carry_on() }
   if is_typed('r') { game.retry() }
