@@ -327,3 +327,42 @@ test "whatever fails, a star that was shown is mine, unless the screen says it's
     expect rows[0].contains("Game 1 course 1 3 of 30") or not is_promised
   })
 }
+
+// Red finishes on tick 63, and the photo would come ten ticks later.
+test "a power cut loses nothing of a race that has stopped or paused" {
+  on_a_machine(() => {
+    var first = playing("--seed 1")
+    first.press("1 ", then: "7th")
+    (key, shown) = each(
+      ("", "PHOTO FINISH"),
+      (" ", "Paused"),
+      ("?", "tired of finishing last"),
+      ("\x1a", "Paused"),
+      ("r", "Space fire"),
+      ("n", "Course 2 of 10"),
+      ("w", "take over"),
+    )
+
+    first.press(key, then: shown)
+    scenarios.power_loss()
+
+    var second = Running("")
+    expect second.screen().contains("with 3 of 30 stars")
+  })
+}
+
+test "a power cut in a running race loses nothing older" {
+  on_a_machine(() => {
+    var first = playing("--seed 1")
+    first.press("1 ", then: "7th")
+    first.press("nhp ", then: "Space pause")
+    first.press("h", then: "»")
+    scenarios.power_loss()
+
+    var second = playing("")
+    expect second.screen().lines()[0].ends_with("Course 1 of 10: Violet's turn  ★★★")
+    second.press("n1", then: "on course")
+    second.press(" ", then: "PHOTO FINISH")
+    expect second.screen().lines()[2].count("★") == 2
+  })
+}

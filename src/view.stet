@@ -41,7 +41,7 @@ pub fn show(edit game: Game, edit library: Library) {
 
     if columns < palette.columns or rows < palette.rows {
       game.pause()
-      keep(game, edit library)
+      keep(game, edit library, is_racing: false)
       if not library.is_saved() { ui.text(warning) }
       ui.text(
         "Let Violet Win needs {palette.columns} columns and {palette.rows} rows. Enlarge the terminal, or press q to quit."
@@ -89,6 +89,7 @@ fn respond(edit game: Game, edit library: Library) {
   claim if game.seed != (old game).seed { game.progress() == (old library).progress(game.seed) }
   claim is_listed(game, library)
 
+  running_for = if game.phase is :racing { game.clock } else { 0 }
   match game.sheet {
     none => handle_track_keys(edit game)
     some(:rules | :scores) => handle_sheet_keys(edit game, library)
@@ -103,7 +104,9 @@ fn respond(edit game: Game, edit library: Library) {
   }
 
   if game.phase is :racing and ui.every("tick", tick_length(game)) { game.tick() }
-  keep(game, edit library)
+
+  // If the clock has gone back, the race has stopped, even if a replay is running in its place.
+  keep(game, edit library, is_racing: game.phase is :racing and game.clock >= running_for)
 }
 
 // Whether the list has the game that's being played at its top, and up to date.
@@ -127,7 +130,7 @@ spec fn stays_or_enters(was: Game, now: Game, library: Library) -> Bool {
 }
 
 // This comes after the keys and the clock and before the drawing, so nothing is shown unsaved.
-fn keep(game: Game, edit library: Library) {
+fn keep(game: Game, edit library: Library, is_racing: Bool) {
   claim is_listed(game, library)
   claim keeps_all(game.progress(), library.progress(game.seed))
   claim keeps_all(library.progress(game.seed), game.progress())
@@ -136,7 +139,7 @@ fn keep(game: Game, edit library: Library) {
   }
 
   library.note(game.progress())
-  library.save(is_racing: game.phase is :racing)
+  library.save(is_racing)
 }
 
 fn tick_length(game: Game) -> Duration {
