@@ -42,6 +42,8 @@ pub type Game {
   claim if @is_replay {
     @flips == @course.solution.filter(flip => flip.time <= @clock)
   }
+  // Only gates that exist have been flipped.
+  claim every flip in @flips { 0 <= flip.gate < @course.track.size }
   // The photo is never a forecast: every color has finished by then.
   claim if @phase is :photo {
     every color: Color { race.journey(@course.track, @flips, color).arrival <= @clock }
@@ -183,14 +185,29 @@ pub fn Game.flip(edit self, gate: Size) {
 // Whether the player's latest flip can be taken back. It can't once a color has met it, since that
 // color would have to change lanes behind the gate.
 pub fn Game.can_undo(self) -> Bool {
+  // In the player's own race, it's refused only if it would change a lane that a color has entered.
+  claim result
+    == (@phase is not :photo
+      and not @is_replay
+      and @flips.size > 0
+      and race.has_the_same_lanes(@course.track, @flips, @flips[..@flips.size - 1], @clock))
+
   if @phase is :photo or @is_replay { return false }
   latest = @flips.last() else return false
+  proof race.only_a_flip_that_was_met_has_changed_the_past(@course.track, @flips, @clock)
   not Color.all.any(color => latest.time < @journey(color).legs[latest.gate].start <= @clock)
 }
 
 // Takes the latest flip out of the log, as though it had never been made.
 pub fn Game.undo(edit self) {
-  if @can_undo() { _ = @flips.pop() }
+  claim @flips == (old @flips)[..(old @flips).size - Int((old self).can_undo())]
+
+  // Nothing else changes: not the clock, the phase, a star, a hint or the cost of slowing.
+  claim identical(self, Game { ..old self, flips: @flips })
+
+  if not @can_undo() { return }
+  _ = @flips.pop()
+  proof race.the_same_lanes_give_the_same_finish(@course.track, old @flips, @flips, @clock)
 }
 
 pub fn Game.fire_or_pause(edit self) {

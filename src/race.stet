@@ -178,3 +178,45 @@ pub proof fn a_longer_replay_has_the_same_past(flips: [Flip], until: Int, time: 
 
   claim made_before(flips.filter(flip => flip.time <= until), time) == made_before(flips, time)
 }
+
+// Whether every lane that a color has entered by this time in run `a` is the same in run `b`.
+pub spec fn has_the_same_lanes(track: Track, a: [Flip], b: [Flip], time: Int) -> Bool {
+  every color: Color {
+    every gate, leg in journey(track, a, color).legs {
+      if leg.start <= time { journey(track, b, color).legs[gate] == leg }
+    }
+  }
+}
+
+// Leaving out the last flip changes the past exactly if some color has reached its gate since.
+pub proof fn only_a_flip_that_was_met_has_changed_the_past(
+  track: Track,
+  flips: List<Flip>,
+  time: Int,
+) {
+  require flips.size > 0, 0 <= flips[flips.size - 1].gate < track.size
+
+  spec latest = flips[flips.size - 1]
+  spec earlier = flips[..flips.size - 1]
+  claim has_the_same_lanes(track, flips, earlier, time) == every color: Color {
+    not (latest.time < journey(track, flips, color).legs[latest.gate].start <= time)
+  }
+
+  prove flips == earlier + [latest]
+}
+
+// So a color that has finished by then, in either run, has made the same journey in both.
+pub proof fn the_same_lanes_give_the_same_finish(
+  track: Track,
+  a: List<Flip>,
+  b: List<Flip>,
+  time: Int,
+) {
+  require has_the_same_lanes(track, a, b, time)
+
+  claim every color: Color {
+    if journey(track, a, color).arrival <= time or journey(track, b, color).arrival <= time {
+      journey(track, a, color) == journey(track, b, color)
+    }
+  }
+}
