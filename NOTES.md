@@ -63,8 +63,8 @@
   that has been met, u does nothing, and doesn't skip to an earlier one.
 - After a retry, u takes back the starting settings, latest first. Those kept from a replay count as
   made from left to right. One that I've taken back is gone for the next retry too.
-- Going to another course or game leaves nothing to take back. In a replay, at the photo and on every
-  other screen, u does nothing.
+- Going to another course or game leaves nothing to take back. In a replay, at the photo and on
+  every other screen, u does nothing.
 - The row of keys offers "u undo" exactly when it would do something, and always fits 80 columns.
 
 ### My games
