@@ -180,6 +180,43 @@ test "a game that's forgotten stays so after a kill, and one that's kept stays t
   })
 }
 
+test "Escape keeps the game that it asked about, however soon the next key comes" {
+  on_a_machine(() => {
+    var second = playing("--seed 2")
+    second.press("h", then: "»")
+    second.quit()
+    var first = playing("--seed 1")
+    expect first.win() == 3
+    first.quit()
+
+    var third = playing("--seed 3")
+    third.press("\tl{down}x", then: "Forget game 1 ")
+    if each("together", "apart") == "together" {
+      third.process.type_text("\x1b{down}")
+    } else {
+      third.process.type_text("\x1b")
+      _ = tasks.sleep(40ms)
+      third.process.type_text(down)
+    }
+
+    third.press("xy", then: "My games")
+    third.press("\t\r", then: "Heading for")
+    expect third.list()
+      == ["› Game 3 course 1 0 of 30 stars ◂ playing", "Game 1 course 1 3 of 30 stars"]
+  })
+}
+
+test "Escape closes a page, and a key that comes with it works too" {
+  on_a_machine(() => {
+    var first = playing("--seed 1")
+    first.press("?", then: "tired of finishing last")
+    first.press("\x1b1", then: "▼")
+    first.press("\tl", then: "My games")
+    first.process.type_text("\x1bq")
+    expect first.process.wait_for_exit(5s) == 0
+  })
+}
+
 // Expects a copy to exit with 1 before it takes over the screen, and returns its one line.
 fn refusal() -> Text {
   process = start_command("--seed 2", has_terminal: true)
