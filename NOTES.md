@@ -1,10 +1,7 @@
 # Notes
 
 ## Open questions about the spec
-- **Should u take back a flip that a color has already met?** "Take back a flip" makes no exception
-  for one. But the race could then only go as it would have without that flip if the color changed
-  lanes after passing the gate, which rule 2 forbids. So u does nothing there, and isn't offered.
-  The gate's own key still turns it for the colors to come.
+None.
 
 ## Rules that must always hold
 1. **The times add up.** A color's arrival time is exactly the sum of its delays along the route
@@ -30,6 +27,9 @@
     forget it.
 11. **Once u has taken a flip back, the race goes exactly as it would have without that flip.**
 12. **u never takes back a star, a hint, a replay, or the cost of slowing or pausing.**
+13. **No key is lost because another came right after it.** The one exception is an Escape
+    with [, O, ] or _ right after it. The game uses none of those four, and that's how a terminal
+    begins an arrow, a function key or a reply.
 
 ## Other rules
 - A tick lasts 125 ms, or 375 ms in slow motion. Once every color has passed the last gate it lasts
@@ -53,6 +53,8 @@
 - Shrinking the terminal below 80 by 24, or Ctrl-Z, pauses a running race or replay just as Space
   does, and it then waits for Space. At any other time neither changes the game. In too small a
   terminal, the game's only key is q.
+- On every screen, Escape and then any of the game's keys count as those two, in order, however
+  close together they come. So Alt and a key count as Escape and that key.
 - The photo is scaled to fit, and each lead is drawn a column longer, so that the narrowest shows.
 
 ### Taking back a flip

@@ -68,3 +68,9 @@ test "nor is a key lost that comes right after those two" {
   run_as_written()
   expect_none_lost("\rn?", [escape, each(every_game_key()), each(every_game_key())])
 }
+
+test "a function key or a terminal's reply isn't taken for the game's keys" {
+  run_as_written()
+  stray = each<Text>("\x1bOP", "\x1b[1;2P", "\x1bP1$r0m\x1b\\", "\x1bP>|xterm(380)\x1b\\")
+  expect outcome("\rn", [stray, "2"], 0s) == outcome("\rn", ["2"], 0s)
+}

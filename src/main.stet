@@ -8,6 +8,7 @@ import settings
 import terminal
 import extra/term_ui as ui
 import ./game { Game }
+import ./keys
 import ./library { Library }
 import ./saves
 import ./view
@@ -27,11 +28,14 @@ data State { game: Game, library: Library }
 
 // Takes over the terminal, runs the view until it ends, and then puts the terminal back.
 fn run_on_screen(edit state: State) -> ui.Ending {
-  (ending, received) = terminal.full_screen(time_to_stop, screen => with ScreenIo = screen.io() {
-    options = ui.Options { uses_mouse: false }
-    ui.run(edit state, options, (edit draft, edit provider) => with ui.View = edit provider {
-      view.show(edit draft.game, edit draft.library)
-    })
+  // The game has no Alt keys, so Escape is a key of its own, however soon another follows it.
+  options = ui.Options { uses_mouse: false, uses_alt: false }
+  (ending, received) = terminal.full_screen(time_to_stop, screen => {
+    with ScreenIo = screen.io(), ScreenIo = keys.SmallP {} {
+      ui.run(edit state, options, (edit draft, edit provider) => with ui.View = edit provider {
+        view.show(edit draft.game, edit draft.library)
+      })
+    }
   })
 
   // If a signal stopped the program, it exits by that signal once main has returned.

@@ -22,7 +22,7 @@ fn Player.screen(edit self) -> Text {
 }
 
 fn Player.press(edit self, keys: Str) {
-  @session.send_keys(keys)
+  @session.send_keys(keys, uses_alt: false)
   _ = @screen()
 }
 
