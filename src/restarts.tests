@@ -1,13 +1,18 @@
 // These tests run copies of the real main on one simulated machine, which begins with no saves.
+import io
 import tasks
 import extra/tui
-import server/scenarios { HostProcess, read_file, set_disk_fault, start_command, write_file }
+import server/scenarios {
+  HostProcess, read_file, remove_file, set_disk_fault, start_command, write_file,
+}
 import ./main
 import ./screens { squeezed }
 
 with scenarios
 
 const save_folder = "/state/let-violet-win"
+const main_save = "{save_folder}/games.json"
+const save_in_progress = "{save_folder}/games.new.json"
 const down = "\x1b[B"
 
 fn on_a_machine(scene: fn()) {
@@ -401,5 +406,97 @@ test "a power cut in a running race loses nothing older" {
     second.press("n1", then: "on course")
     second.press(" ", then: "PHOTO FINISH")
     expect second.screen().lines()[2].count("★") == 2
+  })
+}
+
+// Starts a copy, wins the first course, and returns at the photo.
+fn having_won(seed: Int) -> Running {
+  var running = playing("--seed {seed}")
+  expect running.win() == 3
+  running
+}
+
+// The rows of the list at the next start.
+fn listed_at_start() -> List<Text> {
+  var running = playing("")
+  rows = running.list()
+  running.quit()
+  rows
+}
+
+// Quits a copy that can't save, and returns its one line.
+fn Running.quit_unsaved(self) -> Text {
+  @process.type_text("q")
+  expect @process.wait_for_exit(5s) == 1
+  expect @process.stderr().lines() is [line] and line.contains("not saved")
+  @process.stderr()
+}
+
+fn move_folder(from: Path, to: Path) {
+  scenarios.main_host().run_function(() => io.rename(from, to))
+}
+
+// The contents of the main save, and of the save in progress.
+type Backup = (Text?, Text?)
+
+fn backup() -> Backup { (read_file(main_save), read_file(save_in_progress)) }
+
+fn restore(files: Backup) {
+  for (path, contents) in [(main_save, files.0), (save_in_progress, files.1)] {
+    if contents is some(text) { write_file(path, text) }
+  }
+}
+
+// Moves the save folder away, and puts a copy of it in its place.
+fn replace_folder() {
+  files = backup()
+  move_folder("/state/let-violet-win", "/state/old")
+  restore(files)
+}
+
+test "a copy whose folder was replaced or deleted leaves the next copy's stars alone" {
+  on_a_machine(() => {
+    var first = having_won(1)
+    is_copied = each(true, false)
+    if is_copied {
+      replace_folder()
+    } else {
+      scenarios.main_host().run_function(() => io.remove_tree("/state/let-violet-win"))
+    }
+
+    var second = playing("--seed 2")
+    is_second_open = each(false, true)
+    if not is_second_open {
+      expect second.win() == 3
+      second.quit()
+    }
+
+    first.press("\r", then: "Course 2 of 10")
+    expect first.screen().contains("not saved")
+    _ = first.quit_unsaved()
+    if is_second_open {
+      expect second.win() == 3 and not second.process.terminal_output().contains("not saved")
+      second.quit()
+    }
+
+    var rows: List<Text> = ["› Game 2 course 1 3 of 30 stars ◂ playing"]
+    if is_copied { rows.push("Game 1 course 1 3 of 30 stars") }
+    expect listed_at_start() == rows
+  })
+}
+
+test "a save that's restored during play is left as it is" {
+  on_a_machine(() => {
+    having_won(2).quit()
+    restored = backup()
+    remove_file(main_save)
+
+    var first = having_won(1)
+    restore(restored)
+    first.press("\r", then: "Course 2 of 10")
+    expect first.screen().contains("not saved")
+    _ = first.quit_unsaved()
+    expect backup() == restored
+    expect listed_at_start() == ["› Game 2 course 1 3 of 30 stars ◂ playing"]
   })
 }
