@@ -500,3 +500,99 @@ test "a save that's restored during play is left as it is" {
     expect listed_at_start() == ["› Game 2 course 1 3 of 30 stars ◂ playing"]
   })
 }
+
+// A save with one game, which has three stars.
+fn save_of(seed: Int) -> Text {
+  "\{\"games\":[\{\"seed\":{seed},\"level\":\"final\",\"score\":\{\"best\":[[\"final\",3]]}}]}\n"
+}
+
+// What something else may do to the saves while game 1 is open.
+type Meddling = restore(Text) | edit_in_place | damage | remove | remove_folder | use_a_copy
+
+fn meddle(meddling: Meddling) {
+  match meddling {
+    :restore(path) => write_file(path, save_of(7))
+    :edit_in_place => write_file(main_save, (read_file(main_save) else "").replace(":1,", ":7,"))
+    :damage => write_file(main_save, "junk")
+    :remove => remove_file(main_save)
+    :remove_folder => move_folder("/state/let-violet-win", "/state/old")
+    :use_a_copy => {
+      replace_folder()
+      _ = playing("--seed 1")  // Outside a race, this changes nothing in the files.
+    }
+  }
+}
+
+test "whatever changes or takes the saves, and whenever, they're left alone and I'm told" {
+  on_a_machine(() => {
+    var first = playing("--seed 1")
+    match each("at rest", "in a replay", "after a failed save") {
+      "at rest" => {}
+      "in a replay" => first.press("nw", then: "take over")
+      else => {
+        set_disk_fault(:error)
+        first.press("n", then: "not saved")
+        set_disk_fault(:ok)
+      }
+    }
+
+    meddle(
+      each<Meddling>(
+        :restore(main_save),
+        :restore(save_in_progress),
+        :edit_in_place,
+        :damage,
+        :remove,
+        :remove_folder,
+        :use_a_copy,
+      )
+    )
+    theirs = backup()
+
+    // These try to save outside a race, in one, and only on quitting.
+    keys = each<Text>("n", "n h", "")
+    if keys != "" {
+      first.process.type_text(keys)
+      _ = tasks.sleep(100ms)
+      expect first.screen().contains("not saved")
+    }
+
+    line = first.quit_unsaved()
+    expect line.contains("something else has changed") or line.contains("another copy is using")
+    expect backup() == theirs
+  })
+}
+
+test "a save that's restored while the game waits for a slow disk isn't lost" {
+  on_a_machine(() => {
+    var first = playing("--seed 1")
+    set_disk_fault(:slow(500ms))
+    first.process.type_text("n")
+    _ = tasks.sleep(250ms + 500ms * each(0..6))
+    path = each<Text>(main_save, save_in_progress)
+    write_file(path, save_of(7))
+    first.wait_for("Course 2 of 10")
+    first.press("n", then: "Course 3 of 10")
+    _ = first.quit_unsaved()
+    expect read_file(path) == save_of(7)
+  })
+}
+
+test "saving goes on if the saves are as this copy left them, and still keeps other copies out" {
+  on_a_machine(() => {
+    var first = having_won(1)
+    if each("copied", "moved back") == "copied" {
+      replace_folder()
+    } else {
+      move_folder("/state/let-violet-win", "/state/old")
+      first.press("h", then: "not saved")
+      move_folder("/state/old", "/state/let-violet-win")
+    }
+
+    first.press("n", then: "Course 2 of 10")
+    expect not first.screen().contains("not saved")
+    expect refusal().contains("already running")
+    first.quit()
+    expect listed_at_start() == ["› Game 1 course 2 3 of 30 stars ◂ playing"]
+  })
+}
