@@ -30,6 +30,7 @@ None.
 13. **No key is lost because another came right after it.** The one exception is an Escape
     with [, O, ] or _ right after it. The game uses none of those four, and that's how a terminal
     begins an arrow, a function key or a reply.
+14. **Saving never overwrites stars or hints that this copy hasn't read.**
 
 ## Other rules
 - A tick lasts 125 ms, or 375 ms in slow motion. Once every color has passed the last gate it lasts
@@ -97,4 +98,9 @@ None.
 - If saving fails during play, every screen says "not saved" until a save succeeds. It retries at
   each later change to what's kept, and on quitting, by Ctrl-C or a signal too. If that last try
   fails, it says so on standard error, and exits with 1, or by the signal that stopped it.
+- If something else has changed or removed either save or the folder, or another copy is using them,
+  the running copy leaves them alone, and that's a failed save. It finds out when it next saves, or
+  on quitting, even with nothing new to save.
+- Saves that are byte for byte as this copy left them haven't changed, even in a copy of the folder.
+  So saving goes on there, and keeps other copies out from then on.
 - With `--no-save`, every screen says "not saved", games last until I quit, and q exits with 0.

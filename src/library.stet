@@ -1,6 +1,7 @@
 // The player's games, and when they're saved.
+import io
 import ./progress { Progress, has_distinct_seeds }
-import ./saves
+import ./saves { Saves }
 
 // How safe the list is. One that's `written` survives a kill, and one that's `durable` survives a
 // power cut too.
@@ -11,17 +12,17 @@ pub type Library {
   // key and tick.
   pub readonly games: Frozen<List<Progress>>,
   // This is none if the games last only until the player quits.
-  folder: Path? = none,
+  saves: Saves? = none,
   pub readonly status: Status = :changed,
 }
   claim has_distinct_seeds(@games)
 
 pub fn Library.new() -> Library { Library { games: Frozen.of([]) } }
 
-// Reads the saves, and writes them back to be sure that the folder can be used. The caller has to
-// hold its lock.
+// Reads the saves, and writes them back to be sure that the folder can be used.
 pub fn Library.open(folder: Path) -> Library {
-  var library = Library { games: Frozen.of(saves.read(folder)), folder }
+  (held, games) = saves.open(folder)
+  var library = Library { games: Frozen.of(games), saves: held }
   library.write(is_durable: true)
   library
 }
@@ -79,23 +80,27 @@ pub fn Library.forget(edit self, seed: Int) {
 // race stops. After a failure it does nothing until the next change.
 pub fn Library.save(edit self, is_racing: Bool) {
   claim identical(@games, old @games)
-  claim @status is not :changed or @folder is none
-  claim if @is_saved() and not (old self).is_saved() { last saves.write(games: @games) returned _ }
-  claim before saves.write(_, _, is_durable) { is_durable == not is_racing }
+  claim @status is not :changed or @saves is none
+  claim if @is_saved() and not (old self).is_saved() { last Saves.write(games: @games) returned _ }
+  claim before Saves.write(_, _, is_durable) { is_durable == not is_racing }
 
   if @status is :changed or (@status is :written and not is_racing) {
     @write(is_durable: not is_racing) catch _ {}  // The status shows the failure.
   }
 }
 
-// The last try, on quitting.
+// The last try, on quitting. Even with nothing new to save, something else may have replaced what
+// was saved. A disk that merely can't be read now is no sign of that.
 pub fn Library.finish(edit self) {
-  if @status is not :durable { @write(is_durable: true) }
+  if @status is not :durable { return @write(is_durable: true) }
+  if edit @saves is some(held) {
+    _ = held.check() catch io.Error(_) {}
+  }
 }
 
 fn Library.write(edit self, is_durable: Bool) {
-  folder = @folder else return
+  edit held = @saves else return
   @status = :failed
-  saves.write(folder, @games, is_durable)
+  held.write(@games, is_durable)
   @status = if is_durable { :durable } else { :written }
 }

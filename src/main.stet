@@ -51,6 +51,7 @@ pub fn main() -> u8 {
     reason: LogLine = match e {
       saves.AlreadyRunning(_) => return io.report(1, "violet: the game is already running")
       saves.NotUnderstood(save) => "can't understand {save.file}: {save.reason}"
+      saves.Changed(change) => "{change}"
       settings.Invalid(problem) => "can't find a folder for saves: {problem}"
       io.Error(problem) => "can't use the saves: {problem}"
     }
@@ -61,9 +62,7 @@ pub fn main() -> u8 {
 
 // If this fails, it does so before taking over the screen.
 fn play_with_saves(seed: Int?) -> u8 {
-  folder = saves.folder()
-  _lock = saves.lock(folder)
-  play(Library.open(folder), seed)
+  with saves.Locks = saves.HeldLock {} { play(Library.open(saves.folder()), seed) }
 }
 
 fn play(take library: Library, wanted_seed: Int?) -> u8 {

@@ -596,3 +596,15 @@ test "saving goes on if the saves are as this copy left them, and still keeps ot
     expect listed_at_start() == ["› Game 1 course 2 3 of 30 stars ◂ playing"]
   })
 }
+
+test "a signal during a slow save doesn't make that save look like another's" {
+  on_a_machine(() => {
+    first = having_won(1)
+    set_disk_fault(:slow(500ms))
+    first.process.type_text("\r")
+    _ = tasks.sleep(250ms + 500ms * each(0..4))
+    first.process.signal(:term)
+    expect first.process.wait_for_exit(10s) is not none and first.process.stderr() == ""
+    expect listed_at_start() == ["› Game 1 course 2 3 of 30 stars ◂ playing"]
+  })
+}

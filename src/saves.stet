@@ -1,9 +1,12 @@
 // The files that hold the player's games. A save first goes whole into `newest`, where it survives
 // a kill. That needn't wait for the disk, so it can be done in a race. Outside a race it's then
 // moved to `settled`, where it survives a power cut too. So if `newest` exists, it's the later one.
+import file_changes { Snapshot }
+import file_details
 import io
 import json { Json }
 import settings
+import unix
 import ./progress { Progress, has_distinct_seeds }
 
 const settled = "games.json"
@@ -18,6 +21,19 @@ pub data NotUnderstood { file: Text, reason: LogLine }
 
 pub data AlreadyRunning {}
 
+pub AlreadyRunning is Shown {
+  fn text(self) -> LogLine { "another copy is using the saves" }
+}
+
+pub data Changed {}
+
+pub Changed is Shown {
+  fn text(self) -> LogLine { "something else has changed the saves" }
+}
+
+// These are frozen so that they're cheap to copy.
+pub type Files { settled: Frozen<Snapshot>, newest: Frozen<Snapshot> }
+
 // A copy that has just been killed may take a moment to let go of the lock.
 const lock_wait = 200ms
 
@@ -27,28 +43,101 @@ pub fn folder() -> Path {
     else fail settings.invalid("HOME", "neither it nor XDG_STATE_HOME is set")
 }
 
-// Makes the folder if it's missing, and keeps other copies out until the result is dropped.
-pub fn lock(folder: Path) -> io.Lock {
-  io.make_folders(folder)
-  io.lock("{folder}/", lock_wait) catch io.Error { reason: :busy, .. } { fail AlreadyRunning {} }
+// The view copies its state for every key and tick, and a lock can't be copied. So it's kept here,
+// until another takes its place.
+pub shared port Locks = HeldLock { hold }
+
+pub type HeldLock { pub lock: io.Lock? = none }
+
+fn HeldLock.hold(edit self, take lock: io.Lock) { @lock = lock }
+
+default Locks = HeldLock {}
+
+// The folder, as one running copy knows it.
+pub type Saves {
+  folder: Path,
+  // Which folder is locked. A lock stays with it, even if another is put in its place.
+  locked: unix.Metadata,
+  // The files as this copy read or left them. After a failed write, they're one of two ways.
+  known: List<Files>,
 }
 
-pub fn write(folder: Path, games: [Progress], is_durable: Bool) {
-  // Otherwise `read` would refuse it.
+// Makes the folder if it's missing, keeps other copies out, and returns the games in it.
+pub fn open(folder: Path) -> (Saves, List<Progress>) {
+  claim if succeeds { has_distinct_seeds(result.1) }
+
+  io.make_folders(folder)
+  lock = lock_folder(folder, lock_wait)
+  files = read_files(folder)
+  saves = Saves { folder, locked: file_details.metadata_of(lock.file), known: [files] }
+  Locks.hold(lock)
+  (saves, games_in(folder, files))
+}
+
+pub fn Saves.write(edit self, games: [Progress], is_durable: Bool) {
+  // Otherwise `open` would refuse it.
   proved require has_distinct_seeds(games)
 
-  io.save("{folder}/{newest}", json.encode(Save { games }) + "\n", durable: is_durable)
-  if is_durable { io.rename("{folder}/{newest}", "{folder}/{settled}") }
+  save = (json.encode(Save { games }) + "\n").into_bytes()
+  contents = Frozen.of(Snapshot { bytes: save })
+  found = @check()
+  written = Files { ..found, newest: contents }
+  @known = [found, written]
+  path: Path = "{@folder}/{newest}"
+  if is_durable {
+    found.newest.replace_if_unchanged(path, save)
+  } else {
+    io.save(path, save, durable: false)
+  }
+
+  @known = [written]
+  if is_durable { @settle() }
+}
+
+// Moves `newest`, which has been synced, to `settled`. That took time, so this checks again, and
+// then doesn't wait for the disk until after the move.
+fn Saves.settle(edit self) {
+  found = @check()
+  moved = Files { settled: found.newest, newest: Frozen.of(Snapshot { bytes: none }) }
+  @known = [found, moved]
+  io.rename("{@folder}/{newest}", "{@folder}/{settled}", durable: false)
+  @known = [moved]
+  io.sync_parent("{@folder}/{settled}")
+}
+
+// Fails unless the files are as this copy read or left them, and no other copy is using them.
+pub fn Saves.check(edit self) -> Files {
+  here = file_details.metadata(@folder, follow: true) else fail Changed {}
+  new_lock: io.Lock? = if here.is_same_file(@locked) { none } else { lock_folder(@folder, 0s) }
+  found = read_files(@folder)
+  files = @known.first_where(files => files == found) else fail Changed {}
+  if take new_lock is some(lock) {
+    @locked = file_details.metadata_of(lock.file)
+    Locks.hold(lock)
+  }
+
+  files
+}
+
+fn lock_folder(folder: Path, wait: Duration) -> io.Lock {
+  io.lock("{folder}/", wait) catch io.Error { reason: :busy, .. } { fail AlreadyRunning {} }
+}
+
+fn read_files(folder: Path) -> Files {
+  Files {
+    settled: Frozen.of(file_changes.snapshot("{folder}/{settled}")),
+    newest: Frozen.of(file_changes.snapshot("{folder}/{newest}")),
+  }
 }
 
 // Both files are about to be replaced, so both have to be understood.
-pub fn read(folder: Path) -> List<Progress> {
+fn games_in(folder: Path, files: Files) -> List<Progress> {
   claim if succeeds { has_distinct_seeds(result) }
 
   var games = List<Progress>()
-  for name in [settled, newest] {
+  for (name, file) in [(settled, files.settled), (newest, files.newest)] {
     path: Path = "{folder}/{name}"
-    bytes = io.read(path) catch io.Error { reason: :missing, .. } { continue }
+    bytes = file.bytes else continue
     save = json.decode_saved<Save>(bytes) catch e {
       if name == newest and is_torn(bytes, e) { continue }
       fail NotUnderstood { file: path.display(), reason: "{e}" }

@@ -10,6 +10,18 @@ fn games_after(steps: Int) -> List<Progress> {
   [game, Progress.new(7)]
 }
 
+// Each of these is a run of its own.
+fn read(folder: Path) -> List<Progress> {
+  with Locks = HeldLock {} { open(folder).1 }
+}
+
+fn write(folder: Path, games: [Progress], is_durable: Bool) {
+  with Locks = HeldLock {} {
+    var saves = open(folder).0
+    saves.write(games, is_durable)
+  }
+}
+
 test "there are no games before the first save" { expect read(".").is_empty() }
 
 test "the last save is the one that's read, whichever were durable" {
@@ -73,4 +85,17 @@ test "a power cut at any moment leaves the last durable save, or a later one" {
   Disk.restart(each(0..10))
   games = read(".")
   expect [0, 1, 2][durable_steps..].any(steps => games == games_after(steps))
+}
+
+test "however far a write gets before it fails, the next doesn't take that for another's change" {
+  var saves = open(".").0
+  saves.write(games_after(0), is_durable: each(true, false))
+  calls = each(0..=150)
+  Fs.failing_calls = [calls]
+  saves.write(games_after(1), is_durable: each(true, false)) catch io.Error(_) {}
+  if calls == 150 { expect not Fs.failing_calls.is_empty() }  // So no call was left out.
+
+  Fs.failing_calls = []
+  saves.write(games_after(2), is_durable: true)
+  expect games_in(".", read_files(".")) == games_after(2)
 }
