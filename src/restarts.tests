@@ -608,3 +608,39 @@ test "a signal during a slow save doesn't make that save look like another's" {
     expect listed_at_start() == ["› Game 1 course 2 3 of 30 stars ◂ playing"]
   })
 }
+
+test "bringing back a backup's save in progress loses no star, and no replay" {
+  on_a_machine(() => {
+    var first = playing("--seed 1")
+    first.press("nw", then: "take over")
+    (_, in_progress) = backup()
+    first.press("p", then: "Course 1 of 10")
+    expect first.win() == 3
+    first.quit()
+    restore((none, in_progress))
+
+    var second = Running("")
+    expect second.screen().contains("Course 2, with 3 of 30 stars")
+    second.press("\r", then: "Heading for")
+    expect second.win() == 2
+  })
+}
+
+test "a main save that's put back after a kill brings back a game that was forgotten" {
+  on_a_machine(() => {
+    having_won(2).quit()
+    kept = backup()
+    var first = playing("--seed 1")
+    first.press("\tl{down}xy", then: "My games")
+    first.press("\t\rw", then: "take over")
+    first.kill()
+
+    var rows: List<Text> = ["› Game 1 course 1 0 of 30 stars ◂ playing"]
+    if each("put back", "not") == "put back" {
+      restore(kept)
+      rows.push("Game 2 course 1 3 of 30 stars")
+    }
+
+    expect listed_at_start() == rows
+  })
+}
