@@ -1,4 +1,6 @@
 import system { FakeDisk }
+import ./level { Level }
+import ./score { Score }
 
 with Fs, Disk, FileInfo, FileControl = FakeDisk.new()
 
@@ -98,4 +100,48 @@ test "however far a write gets before it fails, the next doesn't take that for a
   Fs.failing_calls = []
   saves.write(games_after(2), is_durable: true)
   expect games_in(".", read_files(".")) == games_after(2)
+}
+
+// Few enough that two lists often share a game, and a course.
+type Seed = Int where 0 <= it < 5
+type Played = (Seed, Level, List<(Level, Outcome)>)
+type Outcome = hint | win | slow_win
+
+fn list_of(played: [Played]) -> List<Progress> {
+  var games = List<Progress>()
+  for (seed, level, outcomes) in played {
+    var game = Progress { ..Progress.new(seed), level }
+    for (course, outcome) in outcomes {
+      if outcome is :hint {
+        game.score.note_hint(course)
+      } else {
+        game.score.record_win(course, was_slowed: outcome is :slow_win)
+      }
+    }
+
+    if games.all(other => other.seed != seed) { games.push(game) }
+  }
+
+  games
+}
+
+test "whatever the two saves hold, a start keeps just the best of both" (
+  played_in_main: List<Played>,
+  played_in_progress: List<Played>,
+) {
+  (main, in_progress) = (list_of(played_in_main), list_of(played_in_progress))
+  write(".", main, is_durable: true)
+  write(".", in_progress, is_durable: false)
+  games = read(".")
+
+  only_in_main = main.filter(game => in_progress.all(other => other.seed != game.seed))
+  listed = in_progress + only_in_main.filter(game => game.score != Score.new())
+  expect games.map(game => (game.seed, game.level)) == listed.map(game => (game.seed, game.level))
+  for game in games {
+    scores = (main + in_progress).filter(was => was.seed == game.seed).map(was => was.score)
+    for level in Level.all {
+      expect game.score.stars(level) == scores.map(score => score.stars(level)).max()
+      expect game.score.hinted.has(level) == scores.any(score => score.hinted.has(level))
+    }
+  }
 }
