@@ -95,6 +95,10 @@ None.
   that a power cut left blank or cut short doesn't count as one, and the save before it is used.
 - Both of those print one line on standard error, leave the saves alone, and exit with 1, before
   taking over the screen.
+- A start that finds both the main save and a save in progress, and understands both, keeps every
+  game that either has, with each course's best stars and every hint from both. Courses and the order
+  come from the save in progress. Games that only the main save has follow, in their own order,
+  unless they have no star, hint or replay.
 - If saving fails during play, every screen says "not saved" until a save succeeds. It retries at
   each later change to what's kept, and on quitting, by Ctrl-C or a signal too. If that last try
   fails, it says so on standard error, and exits with 1, or by the signal that stopped it.

@@ -1,6 +1,7 @@
 // The files that hold the player's games. A save first goes whole into `newest`, where it survives
 // a kill. That needn't wait for the disk, so it can be done in a race. Outside a race it's then
-// moved to `settled`, where it survives a power cut too. So if `newest` exists, it's the later one.
+// moved to `settled`, where it survives a power cut too. If both exist, either may have come from
+// a backup, so a start keeps the best of both.
 import file_changes { Snapshot }
 import file_details
 import io
@@ -147,7 +148,7 @@ fn games_in(folder: Path, files: Files) -> List<Progress> {
       fail NotUnderstood { file: path.display(), reason: "a seed is listed twice" }
     }
 
-    games = save.games
+    games = if name == newest { progress.merged(save.games, games) } else { save.games }
   }
 
   games

@@ -41,4 +41,24 @@ pub fn Score.record_win(edit self, level: Level, was_slowed: Bool) {
   @best[level] = max(@stars(level), @prize(level, was_slowed))
 }
 
+// Each course's best stars, and every hint, from both.
+pub fn Score.best_of(self, other: Score) -> Score {
+  claim every level: Level {
+    result.stars(level) == max(@stars(level), other.stars(level))
+      and result.hinted.has(level) == (@hinted.has(level) or other.hinted.has(level))
+  }
+
+  var best = copy @best
+  for level, stars in other.best {
+    invariant every course: Level {
+      (best.get(course) else 0)
+        == if _rest.has(course) { @stars(course) } else { max(@stars(course), other.stars(course)) }
+    }
+
+    best[level] = max(@stars(level), stars)
+  }
+
+  Score { best, hinted: @hinted.union(other.hinted) }
+}
+
 pub fn star_text(stars: Stars) -> Text { "★".repeat(stars) + "☆".repeat(max_stars - stars) }

@@ -6,7 +6,7 @@ import ./level { Level }
 import ./library { Library, is_left_alone }
 import ./palette
 import ./photo_view
-import ./progress { Progress }
+import ./progress { keeps_all }
 import ./race { max_gates }
 import ./race_view
 import ./sheet_view
@@ -114,13 +114,6 @@ spec fn is_listed(game: Game, library: Library) -> Bool { library.games.first() 
 
 spec fn is_asked_about(game: Game, library: Library, seed: Int) -> Bool {
   game.sheet is some(:question(row)) and library.games.get(row)?.seed == seed
-}
-
-spec fn keeps_all(was: Progress, now: Progress) -> Bool {
-  every level: Level {
-    now.score.stars(level) >= was.score.stars(level)
-      and (now.score.hinted.has(level) or not was.score.hinted.has(level))
-  }
 }
 
 // Whether the player is still in the same game, or has entered one just as the list has it.
