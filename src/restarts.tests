@@ -644,3 +644,24 @@ test "a main save that's put back after a kill brings back a game that was forgo
     expect listed_at_start() == rows
   })
 }
+
+test "after saving fails, a replay doesn't hide the warning while a power cut would lose the win" {
+  on_a_machine(() => {
+    var first = winning_unsaved()
+    first.press("\r", then: "Course 2 of 10")
+    expect first.screen().contains("not saved")
+    set_disk_fault(:ok)
+    first.press("w", then: "take over")
+    _ = tasks.sleep(2s)
+    if each("playing", "paused") == "paused" {
+      first.press(" ", then: "Paused")
+      expect not first.screen().contains("not saved")
+    }
+
+    was_warned = first.screen().contains("not saved")
+    scenarios.power_loss()
+
+    var second = Running("")
+    expect was_warned or second.screen().contains("Course 2, with 3 of 30 stars")
+  })
+}
