@@ -99,9 +99,11 @@ None.
   game that either has, with each course's best stars and every hint from both. Courses and the order
   come from the save in progress. Games that only the main save has follow, in their own order,
   unless they have no star, hint or replay.
-- If saving fails during play, every screen says "not saved" until a save succeeds. It retries at
-  each later change to what's kept, and on quitting, by Ctrl-C or a signal too. If that last try
-  fails, it says so on standard error, and exits with 1, or by the signal that stopped it.
+- If saving fails during play, every screen says "not saved" until a save is safe from a power cut.
+  A race never waits for the disk, so in one it stays at least until that stops or pauses.
+- Saving is tried again at each later change to what's kept, and on quitting, by Ctrl-C or a signal
+  too. If that last try fails, it says so on standard error, and exits with 1, or by the signal that
+  stopped it.
 - If something else has changed or removed either save or the folder, or another copy is using them,
   the running copy leaves them alone, and that's a failed save. It finds out when it next saves, or
   on quitting, even with nothing new to save.

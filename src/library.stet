@@ -14,8 +14,12 @@ pub type Library {
   // This is none if the games last only until the player quits.
   saves: Saves? = none,
   pub readonly status: Status = :changed,
+  // Whether a save has failed since the last durable one. What it held may be older than this race,
+  // so one that's only written doesn't make up for it.
+  has_failed: Bool = false,
 }
   claim has_distinct_seeds(@games)
+  claim if @has_failed { @status is not :durable }
 
 pub fn Library.new() -> Library { Library { games: Frozen.of([]) } }
 
@@ -27,7 +31,9 @@ pub fn Library.open(folder: Path) -> Library {
   library
 }
 
-pub fn Library.is_saved(self) -> Bool { @status is :written | :durable }
+pub fn Library.is_saved(self) -> Bool {
+  @status is :durable or (@status is :written and not @has_failed)
+}
 
 // A game that isn't listed is at its beginning.
 pub fn Library.progress(self, seed: Int) -> Progress {
@@ -57,6 +63,7 @@ pub fn Library.note(edit self, current: Progress) {
   claim @games.first() == current
   claim every seed: Int { seed == current.seed or is_left_alone(old self, self, seed) }
   claim identical(self, old self) or @status is :changed
+  claim @has_failed == old @has_failed
 
   if @games.first() == current { return }
   others = @games.filter(game => game.seed != current.seed and game.is_worth_keeping())
@@ -70,7 +77,7 @@ pub fn Library.forget(edit self, seed: Int) {
     other == seed or identical(@progress(other), (old self).progress(other))
   }
 
-  claim @status is :changed
+  claim @status is :changed and @has_failed == old @has_failed
 
   @games = Frozen.of(@games.filter(game => game.seed != seed))
   @status = :changed
@@ -83,6 +90,12 @@ pub fn Library.save(edit self, is_racing: Bool) {
   claim @status is not :changed or @saves is none
   claim if @is_saved() and not (old self).is_saved() { last Saves.write(games: @games) returned _ }
   claim before Saves.write(_, _, is_durable) { is_durable == not is_racing }
+
+  // Once a save has failed, only a durable one takes the warning away.
+  claim if Saves.write failed { @has_failed and not @is_saved() }
+  claim if old @has_failed and (@is_saved() or not @has_failed) {
+    last Saves.write(is_durable: true) returned _
+  }
 
   if @status is :changed or (@status is :written and not is_racing) {
     @write(is_durable: not is_racing) catch _ {}  // The status shows the failure.
@@ -100,7 +113,11 @@ pub fn Library.finish(edit self) {
 
 fn Library.write(edit self, is_durable: Bool) {
   edit held = @saves else return
-  @status = :failed
-  held.write(@games, is_durable)
+  held.write(@games, is_durable) catch e {
+    (@status, @has_failed) = (:failed, true)
+    fail e
+  }
+
   @status = if is_durable { :durable } else { :written }
+  if is_durable { @has_failed = false }
 }
