@@ -108,3 +108,26 @@ test "it says so if there's nowhere to save" {
   expect main() == 1 and Stdout.out.is_empty()
   expect Log.lines is [line] and line.contains("HOME") and line.contains("--no-save")
 }
+
+test "an XDG_STATE_HOME that's relative, or has an unexpanded tilde, counts as unset" {
+  run_as_written()
+  Env.vars["XDG_STATE_HOME"] = each("rel", "~/.local/state")
+  Env.arguments = ["--seed", "1"]
+  Stdin.after(1s, "\r1 ")
+  Stdin.after(10s, "q")
+  expect main() == 0
+  expect Fs.files.keys() == ["/home/violet/.local/state/let-violet-win/games.json"]
+
+  Env.arguments = []
+  Stdin.after(1s, "q")
+  expect main() == 0 and last_screen().contains("Course 1, with 3 of 30 stars")
+}
+
+test "if HOME is relative too, it makes nothing and suggests --no-save" {
+  run_as_written()
+  for name in ["XDG_STATE_HOME", "HOME"] { Env.vars[name] = "rel" }
+  Stdin.after(1s, "q")
+  expect main() == 1 and Stdout.out.is_empty()
+  expect Log.lines is [line] and line.contains("--no-save")
+  expect Fs.files.is_empty() and not Fs.is_folder("rel")
+}
