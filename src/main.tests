@@ -131,3 +131,34 @@ test "if HOME is relative too, it makes nothing and suggests --no-save" {
   expect Log.lines is [line] and line.contains("--no-save")
   expect Fs.files.is_empty() and not Fs.is_folder("rel")
 }
+
+test "whatever the two variables hold, the saves never depend on the working folder" {
+  run_as_written()
+  values: List<Text?> = [
+    none,
+    "",
+    ".",
+    "..",
+    "a/b",
+    "./a",
+    "~",
+    "~/a",
+    "$HOME",
+    " /a",
+    "/a",
+    "/a b/~",
+  ]
+  (state_home, home) = (each(values), each(values))
+  Env.vars.clear()
+  if state_home is some(value) { Env.vars["XDG_STATE_HOME"] = value }
+  if home is some(value) { Env.vars["HOME"] = value }
+  Stdin.after(1s, "q")
+  code = main()
+  if state_home is some(value) and value.starts_with("/") {
+    expect code == 0 and Fs.files.keys() == ["{value}/let-violet-win/games.json"]
+  } else if home is some(value) and value.starts_with("/") {
+    expect code == 0 and Fs.files.keys() == ["{value}/.local/state/let-violet-win/games.json"]
+  } else {
+    expect code == 1 and Fs.changes_tried == 0
+  }
+}
