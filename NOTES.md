@@ -88,6 +88,8 @@ None.
 ### Saving
 - A win, a hint, a replay, or entering a course or a game is saved before the screen shows it, and
   being killed loses none of that. The program writes only in its folder.
+- An `XDG_STATE_HOME` or `HOME` that doesn't begin with `/` counts as unset. Nothing is moved from
+  where such a value once led.
 - Only one copy at a time may use the saves, even while it's suspended. A second says that the game
   is already running. A copy that was killed blocks nothing.
 - If at the start the folder can't be found, made or used, or a save can't be understood, it says

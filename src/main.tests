@@ -120,7 +120,7 @@ test "an XDG_STATE_HOME that's relative, or has an unexpanded tilde, counts as u
 
   Env.arguments = []
   Stdin.after(1s, "q")
-  expect main() == 0 and last_screen().contains("Course 1, with 3 of 30 stars")
+  expect main() == 0 and Stdout.out.contains("Course 1, with 3 of 30 stars")
 }
 
 test "if HOME is relative too, it makes nothing and suggests --no-save" {

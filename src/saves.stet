@@ -39,9 +39,15 @@ pub type Files { settled: Frozen<Snapshot>, newest: Frozen<Snapshot> }
 const lock_wait = 200ms
 
 pub fn folder() -> Path {
-  settings.path("XDG_STATE_HOME/let-violet-win")
-    else settings.path("HOME/.local/state/let-violet-win")
-    else fail settings.invalid("HOME", "neither it nor XDG_STATE_HOME is set")
+  if_absolute(settings.path("XDG_STATE_HOME/let-violet-win"))
+    else if_absolute(settings.path("HOME/.local/state/let-violet-win"))
+    else fail settings.invalid("HOME", "neither it nor XDG_STATE_HOME is a path that begins with /")
+}
+
+// A relative path would lead to other saves from each working folder, so it counts as unset.
+fn if_absolute(setting: Path?) -> Path? {
+  path = try setting
+  if path.display().starts_with("/") { path } else { none }
 }
 
 // The view copies its state for every key and tick, and a lock can't be copied. So it's kept here,

@@ -1,19 +1,22 @@
 // Runs the built program, PROGRAM, on a terminal of its own. Its saves go under ./state.
 import exec
+import io
 import net
 import settings
+import system
 import tasks
 import extra/tui
 
 pub fn start() -> exec.Child {
   program = settings.program("PROGRAM") else panic("PROGRAM isn't set")
+  state_home = system.any_setting("{io.real_path(".")}/state")
   options = exec.Start {
     input: :terminal,
     output: :terminal,
     error: :terminal,
     rows: 24,
     columns: 80,
-    settings: [exec.EnvVar { name: "XDG_STATE_HOME", value: "state" }],
+    settings: [exec.EnvVar { name: "XDG_STATE_HOME", value: state_home }],
     input_permit: exec.any_input(),
   }
 
