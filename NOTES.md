@@ -18,7 +18,7 @@ None.
 6. **When my colors have all finished as asked, I have the stars,** whatever I press next. Only
    agreeing to forget that game gives them up.
 7. **Three stars mean a win without hints,** never slowed or held while there was something to
-   steer.
+   steer. A stop from outside, or a terminal that stops taking output, doesn't count.
 8. **A star that I've been shown is mine,** however the program ends, unless I agree to forget that
    game or the screen says "not saved". The one exception is a power cut that comes before a race
    has stopped or paused. It may lose that race's win or hint, and nothing older.
@@ -96,7 +96,7 @@ None.
   why and suggests `--no-save`. It never replaces a save that it couldn't read. A save in progress
   that a power cut left blank or cut short doesn't count as one, and the save before it is used.
 - Both of those print one line on standard error, leave the saves alone, and exit with 1, before
-  taking over the screen.
+  taking over the screen. A save that links outside the folder gets an extra line.
 - A start that finds both the main save and a save in progress, and understands both, keeps every
   game that either has, with each course's best stars and every hint from both. Courses and the order
   come from the save in progress. Games that only the main save has follow, in their own order,

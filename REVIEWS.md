@@ -101,3 +101,7 @@ one more bug. Everything here was tried in the built program, apart from the swe
   terminal of 400 by 120 and 10,000 starting flips each left the race's pace as it was.
 - A linked HOME, .local or state folder. A save that's a folder, a pipe or a loop of links, or has a
   byte-order mark, CR LF or a million nested lists. Limits on file size and on open files.
+
+## Since those reviews
+The ticket "Five ways to lose my stars" fixed bugs 1, 2 and 4, and both ways that restoring a save
+lost stars. The owner kept u as it is. The other findings stay, and README.md gives them as limits.
