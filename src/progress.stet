@@ -48,7 +48,8 @@ pub fn merged(leading: [Progress], other: [Progress]) -> List<Progress> {
   }
 
   claim every was in other {
-    if was.is_worth_keeping() and every game in leading { game.seed != was.seed } {
+    if not keeps_all(was, Progress.new(was.seed))
+        and every game in leading { game.seed != was.seed } {
       result.has(was)
     }
   }
