@@ -98,8 +98,8 @@ None.
 - Both of those print one line on standard error, leave the saves alone, and exit with 1, before
   taking over the screen. A save that links outside the folder gets an extra line.
 - A start that finds both the main save and a save in progress, and understands both, keeps every
-  game that either has, with each course's best stars and every hint from both. Courses and the order
-  come from the save in progress. Games that only the main save has follow, in their own order,
+  game that either has, with each course's best stars and every hint from both. Courses and the
+  order come from the save in progress. Games that only the main save has follow, in their order,
   unless they have no star, hint or replay.
 - If saving fails during play, every screen says "not saved" until a save is safe from a power cut.
   A race never waits for the disk, so in one it stays at least until that stops or pauses.

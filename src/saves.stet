@@ -58,6 +58,7 @@ pub type HeldLock { pub lock: io.Lock? = none }
 
 fn HeldLock.hold(edit self, take lock: io.Lock) { @lock = lock }
 
+// This is for play without saves, which never holds one.
 default Locks = HeldLock {}
 
 // The folder, as one running copy knows it.
