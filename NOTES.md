@@ -15,68 +15,64 @@ None.
 4. **The photo finish is fair.** I win exactly when the colors arrive as asked. A shared place
    isn't an order, and one tick apart isn't a tie.
 5. **Glass holds Violet back, and mirrors hold Red back.** Air treats all the colors alike.
-6. **When my colors have all finished as asked, I have the stars,** whatever I press next. Only
-   agreeing to forget that game gives them up.
+6. **Once my colors have all finished as asked, the stars are mine,** whatever I press next. Only
+   agreeing to forget that game gives them up. They last however the program ends, unless the screen
+   says "not saved". The one exception is a power cut that comes before a race has stopped or
+   paused. It may lose that race's win or hint, and nothing older.
 7. **Three stars mean a win without hints,** never slowed or held while there was something to
    steer. A stop from outside, or a terminal that stops taking output, doesn't count.
-8. **A star that I've been shown is mine,** however the program ends, unless I agree to forget that
-   game or the screen says "not saved". The one exception is a power cut that comes before a race
-   has stopped or paused. It may lose that race's win or hint, and nothing older.
-9. **Quitting, being killed or changing games never wipes a saved hint, and never earns a star.**
-10. **Nothing that I do in one game changes another's stars, hints or course,** except agreeing to
-    forget it.
-11. **Once u has taken a flip back, the race goes exactly as it would have without that flip.**
-12. **u never takes back a star, a hint, a replay, or the cost of slowing or pausing.**
-13. **No key is lost because another came right after it.** The one exception is an Escape
-    with [, O, ] or _ right after it. The game uses none of those four, and that's how a terminal
-    begins an arrow, a function key or a reply.
-14. **Saving never overwrites stars or hints that this copy hasn't read.**
+8. **Quitting, being killed or changing games never wipes a saved hint, and never earns a star.**
+9. **Nothing that I do in one game changes another's stars, hints or course,** except agreeing to
+   forget it.
+10. **Once u has taken a flip back, the race goes exactly as it would have without that flip.** It
+    never takes back a star, a hint, a replay, or the cost of slowing or pausing.
+11. **No key is lost because another came right after it.** On every screen, Escape and then any of
+    the game's keys count as those two, in order, and so Alt and a key do too. The one exception is
+    an Escape with [, O, ] or _ right after it.
+12. **Saving never overwrites stars or hints that this copy hasn't read.** Nor does it replace a
+    save that it couldn't understand.
 
 ## Other rules
-- A tick lasts 125 ms, or 375 ms in slow motion. Once every color has passed the last gate it lasts
-  45 ms, and slowing or pausing no longer costs a star. Until then, firing in slow motion costs
-  it, and so does any tick that comes in slow motion.
+These are the ones that neither SPEC.md nor README.md gives.
+
+### Courses
 - Violet leads every requested order, and comes last on every course if no gate is touched.
-- A flip on the very tick that a color reaches a gate is too late for that color.
 - A tie, and the first course, have exactly one winning way to set the gates, with no flip in
   flight.
 - In the generator's run, each flip in flight has a window of at least four ticks, and those flips
   are at least four ticks apart.
+- Any course can be skipped, and each keeps its best stars. The cup needs a win on all ten.
+
+### Races
+- A tick lasts 125 ms, or 375 ms in slow motion. Once every color has passed the last gate it lasts
+  45 ms, and slowing no longer costs a star. Until then, firing in slow motion costs it, and so does
+  any tick that comes in slow motion.
+- A flip on the very tick that a color reaches a gate is too late for that color.
 - A flip before the first tick is a starting setting, even after firing, and a retry keeps it. After
   a replay, a retry keeps the generator's starting settings.
 - A replay ignores the gate keys and is never a win. It counts as a hint, and a hint counts against
   that course for the rest of the game.
-- A win counts on the tick that the last color finishes, and leaving sooner earns nothing. The photo
-  comes ten ticks later, and shows the stars that this race earned. A hint in between counts only
-  against later races.
-- Any course can be skipped, and each keeps its best stars. The cup needs a win on all ten.
-- Opening the rules or the scores pauses a race.
-- Shrinking the terminal below 80 by 24, or Ctrl-Z, pauses a running race or replay just as Space
-  does, and it then waits for Space. At any other time neither changes the game. In too small a
-  terminal, the game's only key is q.
-- On every screen, Escape and then any of the game's keys count as those two, in order, however
-  close together they come. So Alt and a key count as Escape and that key.
+- Leaving a race before its last color finishes earns nothing. The photo comes ten ticks after that
+  finish, and shows the stars that this race earned. A hint in between counts only against later
+  races.
 - The photo is scaled to fit, and each lead is drawn a column longer, so that the narrowest shows.
+- Opening the rules or the scores pauses a race.
+- Shrinking the terminal or Ctrl-Z pauses a replay as it does a race, and either then waits for
+  Space. At any other time neither changes the game. In too small a terminal, the only key is q.
 
 ### Taking back a flip
-- On the track, u takes back my latest flip, then the one before, and so on. There's no redo. It
-  works before firing, in a race and while paused, and never moves the clock, fires, pauses, resumes
-  or costs a star.
-- A color has met a flip once it has reached that gate on a later tick. While the latest flip is one
-  that has been met, u does nothing, and doesn't skip to an earlier one.
-- After a retry, u takes back the starting settings, latest first. Those kept from a replay count as
-  made from left to right. One that I've taken back is gone for the next retry too.
-- Going to another course or game leaves nothing to take back. In a replay, at the photo and on
-  every other screen, u does nothing.
+- u works before firing, in a race and while paused, and never moves the clock, fires, pauses or
+  resumes. In a replay, at the photo and on every other screen, it does nothing. There's no redo.
+- Starting settings that were kept from a replay count as made from left to right. A setting that
+  I've taken back is gone for the next retry too.
+- Going to another course or game leaves nothing to take back.
 - The row of keys offers "u undo" exactly when it would do something, and always fits 80 columns.
 
 ### My games
-- A game is known by its seed, and keeps its course, each course's best stars, and which courses
-  have had a hint or a replay. I return to that course before firing, with the gates at rest, no
-  hints showing and slow motion off.
+- I return to a game's course before firing, with the gates at rest, no hints showing and slow
+  motion off. Starting another game by `--seed` counts as leaving the last one.
 - The title page names the game, its course and its stars.
-- On the scores, g starts a new game at once, and never picks a seed that's listed.
-- A game with no star, hint or replay drops off the list when I go to another, by `--seed` too.
+- g starts a new game without asking, and never picks a seed that's listed.
 - The list has no limit, and has the most recently entered first. A row has the seed, the course,
   the stars out of 30 and a mark for the cup. The game that I'm in is marked, and starts
   highlighted. Up and Down stop at the ends, and Escape or Tab goes back to the scores.
@@ -86,29 +82,23 @@ None.
   works there. On the game that I'm in, x isn't offered and does nothing.
 
 ### Saving
-- A win, a hint, a replay, or entering a course or a game is saved before the screen shows it, and
-  being killed loses none of that. The program writes only in its folder.
-- An `XDG_STATE_HOME` or `HOME` that doesn't begin with `/` counts as unset. Nothing is moved from
-  where such a value once led.
-- Only one copy at a time may use the saves, even while it's suspended. A second says that the game
-  is already running. A copy that was killed blocks nothing.
+- A win, a hint, a replay, or entering a course or a game is saved before the screen shows it. The
+  program writes only in its folder.
+- A second copy says that the game is already running, even if the first is suspended. A copy that
+  was killed blocks nothing.
 - If at the start the folder can't be found, made or used, or a save can't be understood, it says
-  why and suggests `--no-save`. It never replaces a save that it couldn't read. A save in progress
-  that a power cut left blank or cut short doesn't count as one, and the save before it is used.
-- Both of those print one line on standard error, leave the saves alone, and exit with 1, before
-  taking over the screen. A save that links outside the folder gets an extra line.
-- A start that finds both the main save and a save in progress, and understands both, keeps every
-  game that either has, with each course's best stars and every hint from both. Courses and the
-  order come from the save in progress. Games that only the main save has follow, in their order,
-  unless they have no star, hint or replay.
-- If saving fails during play, every screen says "not saved" until a save is safe from a power cut.
-  A race never waits for the disk, so in one it stays at least until that stops or pauses.
-- Saving is tried again at each later change to what's kept, and on quitting, by Ctrl-C or a signal
-  too. If that last try fails, it says so on standard error, and exits with 1, or by the signal that
-  stopped it.
-- If something else has changed or removed either save or the folder, or another copy is using them,
-  the running copy leaves them alone, and that's a failed save. It finds out when it next saves, or
-  on quitting, even with nothing new to save.
+  why and suggests `--no-save`.
+- Both of those refusals print one line on standard error, leave the saves alone, and exit with 1,
+  before taking over the screen.
+- A save in progress that a power cut left blank or cut short is passed over, and the main save is
+  used.
+- When a start merges the two saves, the courses and the order come from the save in progress. Games
+  that only the main save has follow, in their order, unless they have no star, hint or replay.
+- A failed save is tried again at each later change to what's kept, and on quitting, by Ctrl-C or a
+  signal too. If that last try fails, it says so on standard error, and exits with 1, or by the
+  signal that stopped it.
+- Removing either save or the folder counts as changing the saves. A running copy finds out about a
+  change when it next saves, or on quitting, even with nothing new to save.
 - Saves that are byte for byte as this copy left them haven't changed, even in a copy of the folder.
   So saving goes on there, and keeps other copies out from then on.
-- With `--no-save`, every screen says "not saved", games last until I quit, and q exits with 0.
+- With `--no-save`, every screen says "not saved", and q exits with 0.
