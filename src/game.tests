@@ -1,10 +1,5 @@
+import ./races { GateKey, Wait, game_at }
 import ./winnable
-
-fn game_at(seed: Int, level: Level) -> Game {
-  var game = Game.new(seed)
-  game.skip(Int(level))
-  game
-}
 
 // Plays a whole race as a player would, making each flip when the clock shows its time.
 fn Game.play(edit self, flips: [Flip]) {
@@ -77,10 +72,6 @@ test "there's no course before the first or after the last" {
   game.skip(each(-1, 10))
   expect game == Game.new(1)
 }
-
-// Each step waits for some ticks and then flips a gate, which may not exist.
-type Wait = Int where 0 <= it <= 30
-type GateKey = Size where it <= 4
 
 test "a color goes where the gate pointed just before it got there, and stays there" (
   seed: Int,
@@ -286,7 +277,7 @@ fn Game.lanes_entered(self) -> List<List<race.Leg>> {
   Color.all.map(color => @journey(color).legs.filter(leg => leg.start <= @clock))
 }
 
-// A plain model from the ticket's words: strike the flip out of the moves, and play them all again.
+// A plain model from the rule's words: strike the flip out of the moves, and play them all again.
 test "undo leaves the game as though the flip had never been made, unless that changes the past" (
   seed: Int,
   level: Level,

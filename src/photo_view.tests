@@ -1,5 +1,6 @@
 import ./level { Level }
-import ./screens { Steps, finish_text, letters, names, place_text, squeezed }
+import ./races { Steps, finish_race, race_after }
+import ./screens { finish_text, letters, names, place_text, squeezed }
 import ./winnable
 
 const reversed = goal.Goal.order([:violet, :indigo, :blue, :green, :yellow, :orange, :red])
@@ -22,14 +23,14 @@ test "only a winner touches the line, and nobody is out of the picture" (gap: u8
 }
 
 fn photo_of(take game: Game) -> List<Text> {
-  while game.phase is :racing { game.tick() }
+  finish_race(edit game)
   var frame = Frame.new((80, 24))
   draw(edit frame, game)
   screens.rows_of(frame)
 }
 
 test "the picture shows who was ahead, and by how much" (seed: Int, level: Level, steps: Steps) {
-  game = screens.race_after(seed, level, steps)
+  game = race_after(seed, level, steps)
   (times, rows) = (game.arrivals(), photo_of(game))
   best = times.min() else panic("there are seven")
   var columns = List<Int>()
@@ -53,7 +54,7 @@ test "the picture shows who was ahead, and by how much" (seed: Int, level: Level
 }
 
 test "the results give each color's place, route and time" (seed: Int, level: Level, steps: Steps) {
-  game = screens.race_after(seed, level, steps)
+  game = race_after(seed, level, steps)
   (times, rows) = (game.arrivals(), photo_of(game))
   for at, color in Color.all.sorted_by(color => (times[Int(color)], Int(color))) {
     terms = game.journey(color).legs.map(leg => match leg.lane {
@@ -74,7 +75,7 @@ test "the photo cheers exactly if the finish reads as the goal does" (
   steps: Steps,
   is_copied: Bool,
 ) {
-  var game = screens.race_after(seed, level, if is_copied { [] } else { steps })
+  var game = race_after(seed, level, if is_copied { [] } else { steps })
   if is_copied {
     game.retry()
     winnable.copy_the_generator(edit game)
@@ -90,7 +91,7 @@ test "the photo cheers exactly if the finish reads as the goal does" (
 }
 
 test "colors that tie are level in the photo, and share a place" {
-  rows = photo_of(screens.race_after(2, :first_split, [(33, 1)]))
+  rows = photo_of(race_after(2, :first_split, [(33, 1)]))
   expect squeezed(rows[2]) == "Finished R › O = Y › G › B › I › V"
   expect [5, 6, 7, 8, 11].map(row => rows[row].trim_end()) == [
     "                                                         ┄┄┄───━━━━ R ▚",
@@ -105,7 +106,7 @@ test "colors that tie are level in the photo, and share a place" {
 }
 
 test "a perfect tie is white light, with all seven first" {
-  var game = screens.race_after(1, :first_tie, [])
+  var game = race_after(1, :first_tie, [])
   game.retry()
   winnable.copy_the_generator(edit game)
   rows = photo_of(game)
@@ -117,7 +118,7 @@ test "a perfect tie is white light, with all seven first" {
 }
 
 test "a narrow lead shows in a field that's strung far out" {
-  var game = screens.race_after(278, :final, [(0, 1), (0, 2)])
+  var game = race_after(278, :final, [(0, 1), (0, 2)])
   for time in [143, 161] {
     while game.clock < time { game.tick() }
     game.flip(3)

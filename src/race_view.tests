@@ -1,4 +1,5 @@
-import ./screens { Steps, finish_text, letters, place_text, squeezed }
+import ./races { Steps, finish_race, race_after }
+import ./screens { finish_text, letters, place_text, squeezed }
 
 fn screen_of(game: Game) -> List<Text> {
   var frame = Frame.new((80, 24))
@@ -62,7 +63,7 @@ test "each color takes the lane that the screen showed open" (
   level: Level,
   steps: Steps,
 ) {
-  var game = screens.race_after(seed, level, [])
+  var game = race_after(seed, level, [])
   for (wait, gate) in steps {
     for _ in 0..wait { tick_and_watch_the_gates(edit game) }
     game.flip(gate)
@@ -73,14 +74,14 @@ test "each color takes the lane that the screen showed open" (
 }
 
 test "so it does in a replay" {
-  var game = screens.race_after(1, each(Level.flip_back, :final), [])
+  var game = race_after(1, each(Level.flip_back, :final), [])
   game.watch()
   while game.phase is :racing { tick_and_watch_the_gates(edit game) }
   expect game.flips == game.course.solution
 }
 
 test "each lane shows the delays that it adds" (seed: Int, level: Level) {
-  game = screens.race_after(seed, level, [])
+  game = race_after(seed, level, [])
   rows = screen_of(game)
   columns = posts(rows)
   for gate, stage in game.course.track {
@@ -95,9 +96,9 @@ test "each lane shows the delays that it adds" (seed: Int, level: Level) {
 }
 
 test "the forecast is how the race then ends" (seed: Int, level: Level, steps: Steps) {
-  var game = screens.race_after(seed, level, steps)
+  var game = race_after(seed, level, steps)
   forecast = squeezed(screen_of(game)[2])
-  while game.phase is :racing { game.tick() }
+  finish_race(edit game)
   finish = finish_text(game.arrivals())
   expect forecast == "Heading for {finish}" + if game.is_won() { " ✓ on course" } else { "" }
 }
@@ -117,7 +118,7 @@ test "a color gets its final place as it finishes, and no sooner" (
   level: Level,
   steps: Steps,
 ) {
-  var game = screens.race_after(seed, level, steps)
+  var game = race_after(seed, level, steps)
   times = game.arrivals()
   while game.phase is :racing {
     if times.has(game.clock) or times.has(game.clock + 1) {
@@ -131,7 +132,7 @@ test "a color gets its final place as it finishes, and no sooner" (
 }
 
 test "a shared place is shown as one, in the forecast and at the line" {
-  var game = screens.race_after(2, :first_split, [(33, 1)])
+  var game = race_after(2, :first_split, [(33, 1)])
   expect squeezed(screen_of(game)[2]) == "Heading for R › O = Y › G › B › I › V"
   while game.clock < 85 { game.tick() }
   expect shown_places(game) == ["1st", "2nd", "2nd", "4th", "", "", ""]
@@ -142,7 +143,7 @@ test "a color and its trail are only in the lanes that it took" (
   level: Level,
   steps: Steps,
 ) {
-  game = screens.race_after(seed, level, steps)
+  game = race_after(seed, level, steps)
   rows = screen_of(game)
   columns = posts(rows)
   for color in Color.all {
@@ -160,7 +161,7 @@ test "a color and its trail are only in the lanes that it took" (
 
 test "each letter is in its own color, and the open lane's name is lit" {
   var frame = Frame.new((80, 24))
-  draw(edit frame, screens.race_after(1, :first_split, [(0, 1), (36, 3)]))
+  draw(edit frame, race_after(1, :first_split, [(0, 1), (36, 3)]))
   rows = frame.runs()
   for color in Color.all {
     // It's in the goal, in the forecast and on the track.

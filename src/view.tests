@@ -1,3 +1,4 @@
+import ./races
 import ./screens { squeezed }
 import ./winnable
 
@@ -939,8 +940,8 @@ test "u can't call back a color that has met the flip" {
 test "u is offered exactly when it would do something" (
   level: Level,
   moves: Moves,
-  gate: screens.GateKey,
-  ticks: screens.Wait,
+  gate: races.GateKey,
+  ticks: races.Wait,
 ) {
   var player = Player.new(1, level)
   for move in moves { player.make(move) }
