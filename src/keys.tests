@@ -4,8 +4,8 @@ import sockets { FakeSignals }
 import system { FakeEnv, FakeStdin, FakeStdout }
 import tasks
 import unix { FakeTerminal }
-import extra/tui
 import ./main
+import ./screens { down, escape, shown_after, up }
 
 with Env = FakeEnv { arguments: ["--no-save", "--seed", "1"] },
   Signals = FakeSignals.new(),
@@ -13,16 +13,13 @@ with Env = FakeEnv { arguments: ["--no-save", "--seed", "1"] },
   Stdout, Console = FakeStdout.new(),
   Terminal = FakeTerminal.new()
 
-const escape = "\x1b"
-const down = "\x1b[B"
-
 // This is long enough for Escape to stand alone, and two of them are shorter than a tick.
 const unhurried = 55ms
 
 // With Caps Lock and without, and with both ways that a terminal sends the arrows.
 fn every_game_key() -> List<Text> {
   typed = "1234 ?\r\tghlnpqrsuwxyGHLNPQRSUWXY".char_list().map(key => "{key}")
-  typed + [escape, "\x1b[A", down, "\x1bOA", "\x1bOB"]
+  typed + [escape, up, down, "\x1bOA", "\x1bOB"]
 }
 
 // Types `opening`, and later `keys` with this gap between them. Returns the screen just after that,
@@ -41,9 +38,7 @@ fn outcome(opening: Str, keys: [Text], gap: Duration) -> (Text, u8) {
   result = tasks.all(
     () => {
       _ = tasks.sleep(10s + gap * (keys.size - 1) + unhurried)
-      var pane = tui.Pane.new(80, 24, 0)
-      _ = pane.push(Stdout.out)
-      pane.frame(0).text()
+      shown_after(Stdout.out)
     },
     () => with Random = FakeRandom.new() { main.main() },
   )

@@ -3,7 +3,7 @@ import sockets { FakeSignals }
 import system { FakeDisk, FakeEnv, FakeLog, FakeStdin, FakeStdout }
 import tasks
 import unix { FakeTerminal }
-import extra/tui
+import ./screens { shown_after }
 
 with Env = FakeEnv { vars: Map.of_pairs([("HOME", "/home/violet")]) },
   Fs, Disk, FileInfo, FileControl = FakeDisk.new(),
@@ -52,12 +52,6 @@ test "a flip in real time wins between Green and Yellow, and loses on either sid
   expect Stdout.out.contains("Violet wins") == wins
 }
 
-fn last_screen() -> Text {
-  var pane = tui.Pane.new(80, 24, 0)
-  _ = pane.push(Stdout.out)
-  pane.frame(0).text()
-}
-
 // Tick 2 comes 250 ms after firing, and tick 10 after 850 ms.
 test "after a shrink or Ctrl-Z the race waits for Space, and the win shows what that cost" {
   run_as_written()
@@ -79,9 +73,10 @@ test "after a shrink or Ctrl-Z the race waits for Space, and the win shows what 
     () => { expect main() == 0 },
     () => {
       _ = tasks.sleep(19s)
-      expect last_screen().contains("Paused")
+      expect shown_after(Stdout.out).contains("Paused")
       _ = tasks.sleep(10s)
-      expect last_screen().contains("PHOTO FINISH") and last_screen().count(stars) == 2
+      screen = shown_after(Stdout.out)
+      expect screen.contains("PHOTO FINISH") and screen.count(stars) == 2
     },
   )
 }

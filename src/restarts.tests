@@ -6,14 +6,13 @@ import server/scenarios {
   HostProcess, read_file, remove_file, set_disk_fault, start_command, write_file,
 }
 import ./main
-import ./screens { squeezed }
+import ./screens { down, squeezed }
 
 with scenarios
 
 const save_folder = "/state/let-violet-win"
 const main_save = "{save_folder}/games.json"
 const save_in_progress = "{save_folder}/games.new.json"
-const down = "\x1b[B"
 
 fn on_a_machine(scene: fn()) {
   scenarios.run(main.main, autostart: false, settings: ["XDG_STATE_HOME=/state"], scene)
@@ -56,14 +55,13 @@ fn Running.press(edit self, keys: Str, then: Str) {
 // Wins the first course, and returns the stars that the photo shows.
 fn Running.win(edit self) -> Int {
   @press("1 ", then: "PHOTO FINISH")
-  @screen().lines()[2].count("★")
+  screens.stars_in_photo(@screen())
 }
 
 // Opens the list of games from the track, and returns the rows that are in view.
 fn Running.list(edit self) -> List<Text> {
   @press("\tl", then: "My games")
-  screen = @screen()
-  screen.lines().filter(line => line.contains("Game ")).map(line => squeezed(line))
+  screens.listed_games(@screen())
 }
 
 fn Running.quit(self) {
@@ -405,7 +403,7 @@ test "a power cut in a running race loses nothing older" {
     expect second.screen().lines()[0].ends_with("Course 1 of 10: Violet's turn  ★★★")
     second.press("n1", then: "on course")
     second.press(" ", then: "PHOTO FINISH")
-    expect second.screen().lines()[2].count("★") == 2
+    expect screens.stars_in_photo(second.screen()) == 2
   })
 }
 

@@ -1,5 +1,5 @@
 import ./races
-import ./screens { squeezed }
+import ./screens { down, squeezed, up }
 import ./winnable
 
 // A game on a screen with no terminal, and with no saves.
@@ -99,9 +99,6 @@ test "the race waits while the terminal is too small" {
   player.press("Q")
   expect player.game.clock == 0 and player.session.has_quit()
 }
-
-const up = "\x1b[A"
-const down = "\x1b[B"
 
 // Every key that types a character, and Enter, Tab, Escape, Up and Down.
 fn every_key() -> List<Text> {
@@ -623,10 +620,7 @@ fn Player.at_the_scores() -> Player {
 }
 
 // The rows of the list of games that are in view.
-fn Player.rows(edit self) -> List<Text> {
-  screen = @screen()
-  screen.lines().filter(line => line.contains("Game ")).map(line => squeezed(line))
-}
+fn Player.rows(edit self) -> List<Text> { screens.listed_games(@screen()) }
 
 test "g starts a new game at once, and the old one stays on the list" {
   var player = Player.at_the_scores()
@@ -815,7 +809,7 @@ fn Player.forecast(edit self) -> Text {
   squeezed(@screen().lines()[2]).trim_prefix("Heading for ").trim_suffix(" ✓ on course")
 }
 
-fn Player.stars_in_photo(edit self) -> Int { @screen().lines()[2].count("★") }
+fn Player.stars_in_photo(edit self) -> Int { screens.stars_in_photo(@screen()) }
 
 fn Player.offers_undo(edit self) -> Bool { @screen().lines()[23].contains("u undo") }
 
