@@ -1,58 +1,6 @@
+import ./player { Action, Move, Moves, Player, every_key }
 import ./races
 import ./screens { down, squeezed, up }
-import ./winnable
-
-// A game on a screen with no terminal, and with no saves.
-type Player { game: Game, library: Library = Library.new(), session: ui.Session }
-
-fn Player.new(seed: Int, level: Level) -> Player {
-  var player = Player { game: Game.new(seed), session: ui.Session.new((80, 24)) }
-  player.press("n".repeat(Int(level)))
-  player
-}
-
-// The same games on another screen, to try a key on.
-fn Player.twin(self) -> Player {
-  Player { game: @game, library: @library, session: ui.Session.new((80, 24)) }
-}
-
-fn Player.screen(edit self) -> Text {
-  @session
-    .render((edit provider) => with ui.View = edit provider { show(edit @game, edit @library) })
-    .text()
-}
-
-fn Player.press(edit self, keys: Str) {
-  @session.send_keys(keys, uses_alt: false)
-  _ = @screen()
-}
-
-// Waits for the next tick, and returns how long that took.
-fn Player.wait(edit self) -> Duration {
-  time = @session.next_timeout() else panic("the clock isn't running")
-  @session.advance(time)
-  _ = @screen()
-  time
-}
-
-// Presses Ctrl-Z, and comes back. A Session that has been suspended takes no more keys.
-fn Player.suspend(edit self) {
-  @press("\x1a")
-  @session = ui.Session.new((80, 24))
-  _ = @screen()
-}
-
-fn Player.play_solution(edit self) {
-  @press(" ")
-  solution = copy @game.course.solution
-  while @game.phase is :racing {
-    for flip in solution {
-      if flip.time == @game.clock { @press("{flip.gate + 1}") }
-    }
-
-    _ = @wait()
-  }
-}
 
 test "the generator's run can be played with the keys" {
   var player = Player.new(7, each(Level.all))
@@ -72,15 +20,13 @@ test "the forecast follows the gates" {
 }
 
 test "the race hurries once every color has passed the last gate" {
-  var player = Player.new(1, :first_win)
   (keys, ms) = each((" ", 125), ("s ", 375))
-  player.press(keys)
+  var player = Player.after(:first_win, keys)
   expect List.filled_by(7, _ => player.wait().ms()) == [ms, ms, ms, ms, ms, 45, 45]
 }
 
 test "flicking slow motion on and off between ticks doesn't hold the clock back" {
-  var player = Player.new(1, :final)
-  player.press(" ")
+  var player = Player.after(:final, " ")
   for _ in 0..40 {
     player.press("ss")
     player.session.advance(25ms)
@@ -91,8 +37,7 @@ test "flicking slow motion on and off between ticks doesn't hold the clock back"
 }
 
 test "the race waits while the terminal is too small" {
-  var player = Player.new(1, :first_win)
-  player.press(" ")
+  var player = Player.after(:first_win, " ")
   player.session.resize(each((79, 24), (80, 23)))
   expect player.screen().contains("needs 80 columns")
   player.session.advance(10s)
@@ -100,18 +45,12 @@ test "the race waits while the terminal is too small" {
   expect player.game.clock == 0 and player.session.has_quit()
 }
 
-// Every key that types a character, and Enter, Tab, Escape, Up and Down.
-fn every_key() -> List<Text> {
-  List.filled_by(95, at => "{Char(u8(' ' + at))}") + ["\r", "\t", "\x1b", up, down]
-}
-
 // A game on each of its screens, and in each state of a race.
 fn Player.anywhere() -> Player {
-  var player = Player.new(1, :middle_split)
   (keys, ticks) =
     each(("", 0), ("1 ", 3), ("1  ", 0), ("w", 3), (" ", 250), (" ?", 0), (" \t", 0), (" \tl", 0))
-  player.press(keys)
-  for _ in 0..ticks { player.game.tick() }
+  var player = Player.after(:middle_split, keys)
+  player.skip_ticks(ticks)
   player
 }
 
@@ -151,9 +90,8 @@ test "a sheet holds the race still, and takes only its own keys" {
 }
 
 test "each digit flips its own gate at the present tick, and no other key flips one" {
-  var player = Player.new(1, :final)
-  player.press(" ")
-  for _ in 0..3 { _ = player.wait() }
+  var player = Player.after(:final, " ")
+  player.wait_until(3)
   racing = copy player.game
   for key in every_key().filter(key => not "wWqQ".contains(key)) {
     player.game = racing
@@ -172,8 +110,7 @@ test "each level's advice fits on the screen" {
 
 test "any keys can be pressed on a screen of any size" (columns: u8, rows: u8, choices: List<u8>) {
   var player = Player.new(1, :final)
-  player.session.resize((Int(columns), Int(rows)))
-  _ = player.screen()
+  player.resize(columns, rows)
   for choice in choices.first_items(30) {
     events = player.session.active_events()
     player.session.send_event(events[choice % events.size])
@@ -198,7 +135,7 @@ test "every sum in a photo finish adds up" (seed: Int, level: Level) {
   }
 
   player.press(" ")
-  while player.game.phase is :racing { player.game.tick() }
+  player.skip_to_photo()
 
   screen = player.screen()
   for line in screen.lines()[14..21] {
@@ -220,31 +157,27 @@ test "each hint marks one more gate, and another course starts with none" {
 }
 
 test "the hints show where the procession divides" {
-  var player = Player.new(1, :first_split)
-  player.press("hh")
+  var player = Player.after(:first_split, "hh")
   screen = player.screen()
   top_lanes = screen.lines()[5..12]
   expect top_lanes.map(line => line.count("»")) == [2, 2, 2, 1, 1, 1, 1]
 }
 
 test "w plays the generator's run" {
-  var player = Player.new(1, :final)
-  player.press("w")
-  while player.game.phase is :racing { _ = player.wait() }
+  var player = Player.after(:final, "w")
+  player.wait_for_photo()
   expect player.screen().contains("1st Violet") and player.screen().contains("your turn")
 }
 
 test "slow motion takes three times as long, and the photo shows what it cost" {
-  var player = Player.new(1, :first_win)
-  player.press("1s ")
+  var player = Player.after(:first_win, "1s ")
   expect player.wait() == 375ms and player.screen().contains("slow motion")
-  while player.game.phase is :racing { _ = player.wait() }
+  player.wait_for_photo()
   expect player.screen().count("★★☆") == 2
 }
 
 test "the rules pause a race, and the gates can't be flipped behind them" {
-  var player = Player.new(1, :first_win)
-  player.press(" ?1")
+  var player = Player.after(:first_win, " ?1")
   expect player.screen().contains("tired of finishing last")
   player.press(each("\r", " ", "?"))
   expect player.screen().contains("Paused") and player.game.flips.is_empty()
@@ -292,16 +225,14 @@ test "the cup needs a win on every course, and the scores list each one's stars"
 }
 
 test "once every gate is hinted, no screen offers another hint" {
-  var player = Player.new(1, :first_win)
   (keys, ticks) = each(("h", 0), ("h ", 3), ("h ", 250))
-  player.press(keys)
-  for _ in 0..ticks { player.game.tick() }
+  var player = Player.after(:first_win, keys)
+  player.skip_ticks(ticks)
   expect not player.screen().contains("h hint") and not player.screen().contains("next gate")
 }
 
 test "a replay doesn't offer to flip the gates" {
-  var player = Player.new(1, :first_split)
-  player.press("w")
+  var player = Player.after(:first_split, "w")
   expect not player.screen().contains("flip")
 }
 
@@ -351,53 +282,8 @@ fn keys_named(name: Str, sheet: game.Sheet?) -> List<Text> {
   }
 }
 
-type Move =
-  | flip
-  | undo
-  | space
-  | enter
-  | hint
-  | watch
-  | slow
-  | rules
-  | scores
-  | new_game
-  | games
-  | down
-  | forget
-  | finish
-  | win
-
-type Moves = List<Move> where it.size <= 8
-
-fn Player.make(edit self, move: Move) {
-  match move {
-    :flip => @press("1")
-    :undo => @press("u")
-    :space => @press(" ")
-    :enter => @press("\r")
-    :hint => @press("h")
-    :watch => @press("w")
-    :slow => @press("s")
-    :rules => @press("?")
-    :scores => @press("\t")
-    :new_game => @press("g")
-    :games => @press("l")
-    :down => @press(down)
-    :forget => @press("x")
-    :finish => {
-      if @game.phase is not :racing { @press(" ") }
-      while @game.phase is :racing { @game.tick() }
-    }
-    :win => if @game.sheet is none and @game.phase is :setting_up and @game.flips.is_empty() {
-      winnable.copy_the_generator(edit @game)
-    }
-  }
-}
-
 test "every key that a screen offers does what the screen says" (level: Level, moves: Moves) {
-  var player = Player.new(1, level)
-  player.press("h".repeat(each(0, level.gates - 1, level.gates)))
+  var player = Player.after(level, "h".repeat(each(0, level.gates - 1, level.gates)))
   for move in moves { player.make(move) }
   to_list: List<Move> = [:win, :scores, :new_game, :scores, :games]
   ending = each(List<Move>(), [:finish], to_list, to_list + [:down], to_list + [:down, :forget])
@@ -417,14 +303,6 @@ test "every key that a screen offers does what the screen says" (level: Level, m
   }
 }
 
-// On this course Red finishes last, on tick 63, and the photo comes on tick 73.
-fn Player.winning_until(tick: Int) -> Player {
-  var player = Player.new(1, :first_win)
-  player.press("1 ")
-  while player.game.clock < tick { _ = player.wait() }
-  player
-}
-
 test "leaving keeps the stars once the last color has finished, and not a tick sooner" {
   tick = each(62..=72)
   var player = Player.winning_until(tick)
@@ -436,7 +314,7 @@ test "leaving keeps the stars once the last color has finished, and not a tick s
 test "a hint after the finish takes nothing from that race, but counts against the next" {
   var player = Player.winning_until(65)
   player.press("h")
-  while player.game.phase is :racing { _ = player.wait() }
+  player.wait_for_photo()
   screen = player.screen()
   expect player.game.clock == 73 and screen.contains("PHOTO FINISH")
   expect screen.lines()[2].ends_with("★★★")
@@ -444,7 +322,7 @@ test "a hint after the finish takes nothing from that race, but counts against t
   expect player.screen().contains(" 3 of 30")
 
   player.press("\tr ")
-  while player.game.phase is :racing { _ = player.wait() }
+  player.wait_for_photo()
   expect player.screen().lines()[2].ends_with("★★☆") and player.game.score.total() == 3
 }
 
@@ -473,7 +351,7 @@ test "the stars are settled at the finish, whatever is pressed next" (
   }
 
   for (ticks, key) in presses {
-    for _ in 0..ticks { player.game.tick() }
+    player.skip_ticks(ticks)
     player.press("1234u rshwnp?\t\r"[key..key + 1])
     expect player.game.score.stars(level) == stars
   }
@@ -482,17 +360,16 @@ test "the stars are settled at the finish, whatever is pressed next" (
   if player.game.clock < finish { return }
   player.game.close_sheet()
   if player.game.phase is :paused { player.press(" ") }
-  while player.game.phase is :racing { player.game.tick() }
+  player.skip_to_photo()
   expect player.game.clock == finish + 10 and player.game.score.total() == stars
-  expect player.screen().lines()[2].count("★") == stars
+  expect player.stars_in_photo() == stars
 }
 
 test "shrinking the terminal or Ctrl-Z pauses a race, and costs a star until it's decided" {
   (tick, stars) = each((2, 2), (4, 2), (5, 3), (10, 3), (65, 3))
   var player = Player.winning_until(tick)
   if each("shrink", "suspend") == "shrink" {
-    player.session.resize((70, 20))
-    _ = player.screen()
+    player.resize(70, 20)
     player.session.advance(10s)
     player.session.resize((80, 24))
   } else {
@@ -505,70 +382,39 @@ test "shrinking the terminal or Ctrl-Z pauses a race, and costs a star until it'
   }
 
   player.press(" ")
-  while player.game.phase is :racing { _ = player.wait() }
+  player.wait_for_photo()
   expect player.game.is_won() and player.game.score.total() == stars
 }
 
 test "a resize that leaves room for the game isn't a pause" {
   var player = Player { game: Game.new(1), session: ui.Session.new((100, 30)) }
   player.press("1 ")
-  for _ in 0..2 { _ = player.wait() }
+  player.wait_until(2)
   player.session.resize((80, 24))
   expect not player.screen().contains("Paused") and player.wait() == 125ms
-  while player.game.phase is :racing { _ = player.wait() }
+  player.wait_for_photo()
   expect player.game.score.total() == 3
 }
 
 test "a paused replay says so" {
-  var player = Player.new(1, :first_win)
-  player.press("w ")
+  var player = Player.after(:first_win, "w ")
   expect player.screen().contains("Paused") and not player.screen().contains("gates still work")
 }
 
 test "firing in slow motion costs a star, even if it's off by the first tick" {
-  var player = Player.new(1, :first_win)
-  player.press("1s ")
+  var player = Player.after(:first_win, "1s ")
   player.session.advance(300ms)
   player.press("s")
   expect player.game.clock == 0
-  while player.game.phase is :racing { _ = player.wait() }
+  player.wait_for_photo()
   expect player.game.score.total() == 2
 }
 
 // Something that a player can do in a race without steering it.
-type Stall = wait | slow | space | rules | scores | shrink | resize | suspend | redraw
+type Stall = Action
+  where it is :wait | :slow | :space | :rules | :scores | :shrink | :resize | :suspend | :redraw
+
 type Stalls = List<(Stall, u8)> where it.size <= 6
-
-// Returns the time for which the game was out of sight.
-fn Player.stall(edit self, stall: Stall) -> Duration {
-  match stall {
-    :wait => {}
-    :slow => @press("s")
-    :space => @press(" ")
-    :rules => @press("?")
-    :scores => @press("\t")
-    :shrink => {
-      @session.resize((79, 24))
-      _ = @screen()
-      @session.advance(1s)
-      @session.resize((80, 24))
-      _ = @screen()
-      return 1s
-    }
-    :resize => for size in [(100, 30), (80, 24)] {
-      @session.resize(size)
-      _ = @screen()
-    }
-    // The view's timers don't count the time for which the program is suspended.
-    :suspend => {
-      @suspend()
-      return 1s
-    }
-    :redraw => @press("\x0c")
-  }
-
-  0s
-}
 
 // On this course, every color reaches the only gate on tick 5.
 test "three stars mean that the flash reached its gate at full speed" (stalls: Stalls) {
@@ -576,7 +422,10 @@ test "three stars mean that the flash reached its gate at full speed" (stalls: S
   player.press(each("1 ", "1s "))
   for (stall, ms) in stalls {
     if player.game.clock >= 5 { break }
-    taken += player.stall(stall)
+    player.make(stall)
+
+    // The game is out of sight for a second. Its timers don't count the time that it's suspended.
+    if stall is :shrink | :suspend { taken += 1s }
     var left = Duration.from_ms(Int(ms))
     while left > 0s and player.game.clock < 5 {
       step = min(left, player.session.next_timeout() else left)
@@ -589,7 +438,7 @@ test "three stars mean that the flash reached its gate at full speed" (stalls: S
   if player.game.sheet is not none { player.press("\r") }
   if player.game.phase is :paused { player.press(" ") }
   while player.game.clock < 5 { taken += player.wait() }
-  while player.game.phase is :racing { player.game.tick() }
+  player.skip_to_photo()
   expect player.game.score.total() == 2 or (player.game.score.total() == 3 and taken == 625ms)
 }
 
@@ -601,11 +450,11 @@ test "shrinking and Ctrl-Z do what Space does to a running race, and otherwise n
   var player = Player.new(1, level)
   for move in moves { player.make(move) }
   player.press(each("", " ", "w"))
-  for _ in 0..ticks { player.game.tick() }
+  player.skip_ticks(ticks)
 
   var twin = player.twin()
   if twin.game.phase is :racing { twin.press(" ") }
-  _ = player.stall(each(Stall.shrink, :suspend))
+  player.make(each(Action.shrink, :suspend))
   player.session.advance(10s)
   screen = player.screen()
   expect screen == twin.screen() and player.game == twin.game
@@ -619,9 +468,6 @@ fn Player.at_the_scores() -> Player {
   player
 }
 
-// The rows of the list of games that are in view.
-fn Player.rows(edit self) -> List<Text> { screens.listed_games(@screen()) }
-
 test "g starts a new game at once, and the old one stays on the list" {
   var player = Player.at_the_scores()
   player.press(each("g", "G"))
@@ -634,9 +480,8 @@ test "g starts a new game at once, and the old one stays on the list" {
 }
 
 test "a game with no star, hint or replay drops off the list" {
-  var player = Player.new(1, :first_tie)
   (keys, rows) = each(("", 1), ("1 ", 1), ("h", 2), ("w", 2))
-  player.press(keys + "\tg")
+  var player = Player.after(:first_tie, keys + "\tg")
   expect player.game.seed != 1 and player.game == Game.new(player.game.seed)
   player.press("\tl")
   expect player.rows().size == rows
@@ -737,8 +582,7 @@ test "q quits at the list and at the question" {
 }
 
 test "only y takes stars away, on a screen that says how many" (level: Level, moves: Moves) {
-  var player = Player.new(1, level)
-  player.press(each("", "hs"))
+  var player = Player.after(level, each("", "hs"))
   player.make(:win)
   for move in moves { player.make(move) }
   while player.game.sheet is not none { player.press("\r") }
@@ -784,22 +628,6 @@ test "with no saves, every screen says so, and the warning covers nothing" {
   expect player.screen().contains("not saved")
 }
 
-// Seed 1, on this course, after these keys.
-fn Player.after(level: Level, keys: Str) -> Player {
-  var player = Player.new(1, level)
-  player.press(keys)
-  player
-}
-
-fn Player.wait_until(edit self, tick: Int) {
-  while @game.clock < tick { _ = @wait() }
-}
-
-fn Player.wait_for_photo(edit self) {
-  while @game.phase is :racing { _ = @wait() }
-  expect @screen().contains("PHOTO FINISH")
-}
-
 // The way that each gate points on the screen, from left to right.
 fn Player.arrows(edit self) -> Text {
   @screen().lines()[12].chars.filter(cell => cell is '▲' | '▼').map(cell => "{cell}").join("")
@@ -808,8 +636,6 @@ fn Player.arrows(edit self) -> Text {
 fn Player.forecast(edit self) -> Text {
   squeezed(@screen().lines()[2]).trim_prefix("Heading for ").trim_suffix(" ✓ on course")
 }
-
-fn Player.stars_in_photo(edit self) -> Int { screens.stars_in_photo(@screen()) }
 
 fn Player.offers_undo(edit self) -> Bool { @screen().lines()[23].contains("u undo") }
 
@@ -940,7 +766,7 @@ test "u is offered exactly when it would do something" (
   var player = Player.new(1, level)
   for move in moves { player.make(move) }
   player.press(each("", "{gate + 1}", "{gate + 1} "))
-  for _ in 0..ticks { player.game.tick() }
+  player.skip_ticks(ticks)
   (was, is_offered) = (copy player.game, player.offers_undo())
   player.press("u")
   expect is_offered == (player.game != was)
