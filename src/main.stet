@@ -8,9 +8,9 @@ import settings
 import terminal
 import extra/term_ui as ui
 import ./game { Game }
-import ./keys
 import ./library { Library }
 import ./saves
+import ./typing
 import ./view
 
 // Steer a flash of seven colors to the finish in the order that each course asks for.
@@ -31,7 +31,7 @@ fn run_on_screen(edit state: State) -> ui.Ending {
   // The game has no Alt keys, so Escape is a key of its own, however soon another follows it.
   options = ui.Options { uses_mouse: false, uses_alt: false }
   (ending, received) = terminal.full_screen(time_to_stop, screen => {
-    with ScreenIo = screen.io(), ScreenIo = keys.SmallP {} {
+    with ScreenIo = screen.io(), ScreenIo = typing.ReplyGuard {} {
       ui.run(edit state, options, (edit draft, edit provider) => with ui.View = edit provider {
         view.show(edit draft.game, edit draft.library)
       })

@@ -4,11 +4,11 @@ import screen_io { ScreenIo }
 // Some replies begin with Escape, P and a digit. With Caps Lock on those are three of the game's
 // keys, and they'd be swallowed, along with whatever came next. So this passes P on as p, which
 // the game treats alike, unless it came with the end of a reply.
-pub data SmallP {}
+pub data ReplyGuard {}
 
 const end_of_reply = "\x1b\\"
 
-pub SmallP is ScreenIo {
+pub ReplyGuard is ScreenIo {
   forward size, palette, is_full_screen, hold, release, draw, write, wait_for_resize, suspend
 
   fn read(self, max_bytes: Size) -> ScreenIo.read {
