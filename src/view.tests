@@ -1,5 +1,6 @@
+// What each screen shows.
 import ./player { Action, Move, Moves, Player, every_key }
-import ./races
+import ./race
 import ./screens { down, squeezed, up }
 
 test "the generator's run can be played with the keys" {
@@ -461,145 +462,6 @@ test "shrinking and Ctrl-Z do what Space does to a running race, and otherwise n
   expect screen.contains("Paused") == (player.game.phase is :paused and player.game.sheet is none)
 }
 
-// The scores, after a win with three stars on the first course.
-fn Player.at_the_scores() -> Player {
-  var player = Player.winning_until(73)
-  player.press("\t")
-  player
-}
-
-test "g starts a new game at once, and the old one stays on the list" {
-  var player = Player.at_the_scores()
-  player.press(each("g", "G"))
-  seed = player.game.seed
-  expect seed != 1 and player.game == Game.new(seed) and player.screen().contains("Course 1 of 10")
-
-  player.press(each("\tl", "\tL"))
-  expect player.rows()
-    == ["› Game {seed} course 1 0 of 30 stars ◂ playing", "Game 1 course 1 3 of 30 stars"]
-}
-
-test "a game with no star, hint or replay drops off the list" {
-  (keys, rows) = each(("", 1), ("1 ", 1), ("h", 2), ("w", 2))
-  var player = Player.after(:first_tie, keys + "\tg")
-  expect player.game.seed != 1 and player.game == Game.new(player.game.seed)
-  player.press("\tl")
-  expect player.rows().size == rows
-}
-
-test "choosing the game that I'm in leaves its race as it was" {
-  var player = Player.winning_until(each(2, 62, 73))
-  player.press("\t\r")
-  was = copy player.game
-  player.press("\tl\r")
-  expect player.game == was
-}
-
-test "changing games abandons a race, and keeps a hint" {
-  var player = Player.winning_until(62)
-  player.press("h\tg\tl{down}\r")
-  expect player.game.seed == 1 and player.game.phase is :setting_up and player.game.flips.is_empty()
-  expect player.game.score.total() == 0 and not player.screen().contains("»")
-  player.play_solution()
-  expect player.game.score.total() == 2
-}
-
-test "the list scrolls to keep the highlight in view, and stops at its ends" {
-  var player = Player.new(1, :first_win)
-  seeds = List.filled_by(40, at => at + 1) + [Int.min_value()]
-  for seed in seeds {
-    player.game = Game.new(seed)
-    player.press("h")
-  }
-
-  player.press("\tl{up}")
-  expect player.rows()[0] == "› Game -9223372036854775808 course 1 0 of 30 stars ◂ playing"
-  for (key, order) in [(down, seeds.reversed()), (up, seeds)] {
-    for seed in order + [order[40]] {
-      rows = player.rows()
-      expect rows.size == 17 and rows.count(row => row.starts_with("›")) == 1
-      expect rows.any(row => row.starts_with("› Game {seed} "))
-      player.press(key)
-    }
-  }
-}
-
-// The list, in a new game, with three stars in game 1.
-fn Player.at_the_list() -> Player {
-  var player = Player.at_the_scores()
-  player.press("g\tl")
-  player
-}
-
-test "x isn't offered on the game that I'm in, and does nothing" {
-  var player = Player.at_the_list()
-  list = player.screen()
-  player.press("xy")
-  expect player.screen() == list and not list.contains("x forget")
-}
-
-test "x asks before it forgets a game, and only y does" {
-  var player = Player.at_the_list()
-  player.press(down)
-  (was, list) = (copy player.game, player.screen())
-  player.press("x")
-  question = player.screen()
-  expect question.contains("game 1 for good?") and question.contains("lose 3 stars")
-  expect question.contains("not saved")
-
-  for key in every_key().filter(key => not "ynq\r\x1b".contains(key.lower_ascii())) {
-    player.press(key)
-    expect player.screen() == question and not player.session.has_quit()
-  }
-
-  player.press(each("n", "N", "\r", "\x1b"))
-  expect player.game == was and player.screen() == list
-
-  player.press(each("xy", "XY"))
-  expect player.rows() == ["› Game {was.seed} course 1 0 of 30 stars ◂ playing"]
-}
-
-test "x asks about a game with no stars too, and forgets just that one, hints and all" {
-  var player = Player.new(1, :first_win)
-  for seed in [1, 2, Int.min_value(), 4] {
-    player.game = Game.new(seed)
-    player.press("h")
-  }
-
-  player.press("\tl{down}x")
-  expect player.screen().contains("Forget game -9223372036854775808 for good?")
-  expect player.screen().contains("lose 0 stars")
-  player.press("y")
-  expect player.library.games.map(kept => kept.seed) == [4, 2, 1]
-  expect player.rows()[1].starts_with("› Game 2 ")
-  expect player.library.progress(Int.min_value()).score.hinted.is_empty()
-}
-
-test "q quits at the list and at the question" {
-  var player = Player.at_the_list()
-  player.press(each("q", "{down}xq"))
-  expect player.session.has_quit() and player.library.games.size == 2
-}
-
-test "only y takes stars away, on a screen that says how many" (level: Level, moves: Moves) {
-  var player = Player.after(level, each("", "hs"))
-  player.make(:win)
-  for move in moves { player.make(move) }
-  while player.game.sheet is not none { player.press("\r") }
-  player.press(each("", "?", "\t", "\tl", "\tg\tl{down}", "\tg\tl{down}x"))
-
-  (stars, screen) = (player.library.progress(1).score.total(), player.screen())
-  is_asking = screen.contains("game 1 ")
-    and screen.contains(if stars == 1 { "lose 1 star." } else { "lose {stars} stars." })
-  for key in player.session.active_events() {
-    var trial = player.twin()
-    trial.session.send_event(key)
-    _ = trial.screen()
-    expect (trial.library.progress(1).score.total() < stars)
-      == (is_asking and key is :key(:char('y') | :char('Y'), _))
-  }
-}
-
 test "the title page names the game, its course and its stars" {
   seed = each(1, Int.min_value())
   var player = Player.new(seed, :first_win)
@@ -626,150 +488,6 @@ test "with no saves, every screen says so, and the warning covers nothing" {
 
   player.session.resize(each((79, 24), (80, 1), (9, 5)))
   expect player.screen().contains("not saved")
-}
-
-// The way that each gate points on the screen, from left to right.
-fn Player.arrows(edit self) -> Text {
-  @screen().lines()[12].chars.filter(cell => cell is '▲' | '▼').map(cell => "{cell}").join("")
-}
-
-fn Player.forecast(edit self) -> Text {
-  squeezed(@screen().lines()[2]).trim_prefix("Heading for ").trim_suffix(" ✓ on course")
-}
-
-fn Player.offers_undo(edit self) -> Bool { @screen().lines()[23].contains("u undo") }
-
-fn Player.ignores_undo(edit self) -> Bool {
-  (was, screen) = (copy @game, @screen())
-  @press("u")
-  @game == was and @screen() == screen and not screen.contains("u undo")
-}
-
-const violet_first = "V › I › B › G › Y › O › R"
-const red_first = "R › O › Y › G › B › I › V"
-const all_tied = "R = O = Y = G = B = I = V"
-
-test "u takes back a flip, and is offered until there's none left" {
-  var player = Player.new(1, :first_win)
-  expect not player.offers_undo()
-  player.press("1")
-  expect player.offers_undo() and player.forecast() == violet_first
-  player.press("u")
-  expect player.arrows() == "▲" and player.forecast() == red_first and player.ignores_undo()
-}
-
-test "each u takes back an earlier flip, with Caps Lock or without" {
-  var player = Player.after(:first_tie, "212")
-  expect player.forecast() == all_tied
-  for (key, arrows) in [("u", "▼▼"), ("U", "▲▼"), ("u", "▲▲")] {
-    player.press(key)
-    expect player.arrows() == arrows
-  }
-}
-
-test "u in a race neither holds it up nor costs a star" {
-  var player = Player.after(:first_tie, "1 ")
-  player.wait_until(10)
-  player.press("2")
-  expect player.forecast() == violet_first
-  player.wait_until(15)
-  player.session.advance(100ms)
-  player.press("u")
-  expect player.forecast() == all_tied and player.game.phase is :racing and player.game.clock == 15
-  expect player.wait() == 25ms
-
-  player.wait_for_photo()
-  expect player.game.arrivals() == List.filled(7, 69) and player.stars_in_photo() == 3
-}
-
-test "u leaves a race paused, and the pause still costs its star" {
-  var player = Player.after(:first_tie, "1 ")
-  player.wait_until(10)
-  player.press(" 2u")
-  expect player.screen().contains("Paused") and player.game.clock == 10
-  expect player.forecast() == all_tied
-  player.press(" ")
-  player.wait_for_photo()
-  expect player.stars_in_photo() == 2
-}
-
-test "a starting setting that's taken back in the race is gone for the next try too" {
-  var player = Player.after(:first_split, "2 ")
-  player.wait_until(10)
-  player.press("u")
-  expect player.arrows() == "▲▲"
-  player.wait_for_photo()
-  times = player.game.arrivals()
-  expect times[0] == 71 and times[6] == 83 and times[1..6].all(time => 71 < time < 83)
-  player.press("\r")
-  expect player.arrows() == "▲▲" and player.ignores_undo()
-}
-
-test "u does nothing at the photo, and after a retry takes back a setting but no star" {
-  var player = Player.after(:first_split, "2 ")
-  player.wait_until(38)
-  player.press("2")
-  player.wait_for_photo()
-  expect squeezed(player.screen().lines()[2]).contains("V › I › B › G › R › O › Y")
-  expect player.stars_in_photo() == 3 and player.ignores_undo()
-  player.press("r")
-  expect player.arrows() == "▲▼"
-  player.press("u")
-  expect player.arrows() == "▲▲" and player.screen().lines()[0].ends_with("★★★")
-}
-
-test "u takes back neither a hint nor a replay, but does take back the settings kept from one" {
-  var player = Player.after(:first_win, "h1u")
-  expect player.arrows() == "▲" and player.screen().lines()[5..20].sum(line => line.count("»")) == 7
-  player.press("1 ")
-  player.wait_for_photo()
-  expect player.stars_in_photo() == 2
-
-  player.press("rw")
-  player.wait_until(2)
-  expect player.ignores_undo()
-  player.wait_for_photo()
-  expect player.screen().contains("1st Violet")
-  player.press("r")
-  expect player.arrows() == "▼"
-  player.press("u")
-  expect player.arrows() == "▲"
-}
-
-test "u does nothing on a sheet, or after going to another course or game" {
-  var player = Player.after(:first_win, "1?u\r\tu\r")
-  expect player.arrows() == "▼"
-  player.press(each("np", "\tg", "h\tg\tl{down}\r"))
-  expect player.arrows() == "▲" and player.ignores_undo()
-}
-
-// On this course Violet is the first to reach gate 2, on tick 25.
-test "u can't call back a color that has met the flip" {
-  var player = Player.after(:first_split, "2 ")
-  player.wait_until(24)
-  expect player.offers_undo()
-  player.wait_until(25)
-  if each(false, true) { player.press(" ") }
-  expect player.ignores_undo() and player.arrows() == "▲▼"
-
-  // A retry takes the colors back to the lamp.
-  player.press("ru")
-  expect player.arrows() == "▲▲"
-}
-
-test "u is offered exactly when it would do something" (
-  level: Level,
-  moves: Moves,
-  gate: races.GateKey,
-  ticks: races.Wait,
-) {
-  var player = Player.new(1, level)
-  for move in moves { player.make(move) }
-  player.press(each("", "{gate + 1}", "{gate + 1} "))
-  player.skip_ticks(ticks)
-  (was, is_offered) = (copy player.game, player.offers_undo())
-  player.press("u")
-  expect is_offered == (player.game != was)
 }
 
 test "the row of keys fits, with all of its longest labels" {
