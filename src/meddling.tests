@@ -128,6 +128,26 @@ test "a save that's restored during play is left as it is" {
   })
 }
 
+test "quitting says so if the main save has been removed" {
+  on_a_machine(() => {
+    first = playing("--seed 1")
+    remove_file(main_save)
+    expect first.quit_unsaved()
+      == "violet: your games are not saved: something else has changed the saves\n"
+  })
+}
+
+test "quitting says so if another copy has taken over a copy of the folder" {
+  on_a_machine(() => {
+    first = playing("--seed 1")
+    replace_folder()
+    second = playing("--seed 1")
+    expect first.quit_unsaved()
+      == "violet: your games are not saved: another copy is using the saves\n"
+    second.quit()
+  })
+}
+
 test "whatever changes or takes the saves, and whenever, they're left alone and I'm told" {
   on_a_machine(() => {
     var first = playing("--seed 1")

@@ -1,6 +1,8 @@
 // The list of games: starting one, going back to one, and forgetting one.
+import server/scenarios
 import ./game { Game }
 import ./level { Level }
+import ./machine
 import ./player { Moves, Player, every_key }
 import ./screens { down, up }
 
@@ -72,6 +74,29 @@ test "the list scrolls to keep the highlight in view, and stops at its ends" {
       player.press(key)
     }
   }
+}
+
+test "a long list keeps the highlight in the middle, and counts the games out of view"
+    with scenarios {
+  (presses, first, above, below) = each(
+    (8, 1, "", "↓ 23 more"),
+    (9, 2, "↑ 1 more", "↓ 22 more"),
+    (20, 13, "↑ 12 more", "↓ 11 more"),
+    (39, 24, "↑ 23 more", ""),
+  )
+
+  machine.on_a_machine(() => {
+    rest = `"level":"first_win","score":{"hinted":["first_win"]}`
+    games = List.filled_by(40, at => "\{\"seed\":{at + 1},{rest}}")
+    scenarios.write_file(machine.main_save, "\{\"games\":[{games.join(",")}]}\n")
+    var running = machine.playing("")
+    running.press("\tl" + down.repeat(presses), then: "› Game {presses + 1} ")
+
+    screen = running.screen()
+    seeds = screens.listed_games(screen).map(row => row.trim_prefix("› ").words().get(1)?.to_int())
+    expect seeds == List.filled_by(17, at => some(first + at))
+    expect screen.lines()[3].trim() == above and screen.lines()[21].trim() == below
+  })
 }
 
 test "x isn't offered on the game that I'm in, and does nothing" {

@@ -17,3 +17,11 @@ test "flicking slow motion on and off between ticks doesn't hold the clock back"
 
   expect player.game.clock == 8
 }
+
+test "slow motion lasts through a retry and into the next course, but not into a new game" {
+  var player = Player.new(1, :first_win)
+  for (keys, is_slow) in [("s", true), ("r", true), ("n", true), ("\tg", false)] {
+    player.press(keys)
+    expect player.screen().lines()[0].contains("slow motion") == is_slow
+  }
+}

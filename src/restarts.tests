@@ -161,6 +161,18 @@ test "a save that can't be understood is left as it is" {
   })
 }
 
+test "a save that lists a game twice is refused, and left as it is" {
+  on_a_machine(() => {
+    game = `{"seed":1,"level":"first_win","score":{}}`
+    save = "\{\"games\":[{game},{game}]}\n"
+    write_file(main_save, save)
+    expect refusal()
+      == "violet: can't understand {main_save}: a seed is listed twice. "
+        + "To play without saves, use --no-save.\n"
+    expect read_file(main_save) == save
+  })
+}
+
 test "it says why if the folder can't be made or used" {
   on_a_machine(() => {
     reason = each("isn't a folder", "disk is full")

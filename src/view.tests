@@ -18,6 +18,15 @@ test "each level's advice fits on the screen" {
   expect Player.new(1, chosen).screen().contains(level.advice(chosen))
 }
 
+test "the white flash runs from the lamp to the first gate" {
+  var player = Player.after(:first_split, " ")
+  for tick, column in [none, some(2), some(4), some(6), some(8), none] {
+    player.wait_until(tick)
+    cells = player.screen().lines()[12].char_list()
+    expect cells[0] == '☼' and cells.find('█') == column and cells.count(cell => cell == '█') <= 1
+  }
+}
+
 test "the photo finish shows each color's route and sum" {
   var player = Player.new(1, :first_split)
   player.play_solution()
@@ -107,4 +116,13 @@ test "the rules list u, among the other keys" {
     "",
     "★ for a win, ★ more without hints, and ★ more without slowing or pausing.",
   ]
+}
+
+test "in a larger terminal, the same screen is centered" {
+  (columns, rows, right, lower) = each((100, 30, 10, 3), (83, 27, 1, 1))
+  var player = Player.new(1, :first_win)
+  screen = player.screen()
+  moved = screen.lines().map(line => if line == "" { "" } else { " ".repeat(right) + line })
+  player.resize(columns, rows)
+  expect player.screen().trim_end() == "\n".repeat(lower) + moved.join("\n")
 }
