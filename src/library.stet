@@ -107,7 +107,7 @@ pub fn Library.save(edit self, is_racing: Bool) {
 pub fn Library.finish(edit self) {
   if @status is not :durable { return @write(is_durable: true) }
   if edit @saves is some(held) {
-    _ = held.check() catch io.Error(_) {}
+    held.check_and_lock() catch io.Error(_) {}
   }
 }
 

@@ -1,7 +1,7 @@
-// The files that hold the player's games. A save first goes whole into `newest`, where it survives
-// a kill. That needn't wait for the disk, so it can be done in a race. Outside a race it's then
-// moved to `settled`, where it survives a power cut too. If both exist, either may have come from
-// a backup, so a start keeps the best of both.
+// The two files that hold the player's games. A save first goes whole into the save in progress,
+// where it survives a kill. That needn't wait for the disk, so it can be done in a race. Outside a
+// race it then becomes the main save, where it survives a power cut too. If both exist, either may
+// have come from a backup, so a start keeps the best of both.
 import file_changes { Snapshot }
 import file_details
 import io
@@ -10,15 +10,15 @@ import settings
 import unix
 import ./progress { Progress, has_distinct_seeds }
 
-const settled = "games.json"
-const newest = "games.new.json"
+const main_save = "games.json"
+const save_in_progress = "games.new.json"
 
 // The most recently entered game comes first.
 data Save { games: List<Progress> }
 
 Save is Json { is_saved = true }
 
-pub data NotUnderstood { file: Text, reason: LogLine }
+pub data NotUnderstood { file: Text, reason: LogLine, looks_torn: Bool = false }
 
 pub data AlreadyRunning {}
 
@@ -33,7 +33,7 @@ pub Changed is Shown {
 }
 
 // These are frozen so that they're cheap to copy.
-pub type Files { settled: Frozen<Snapshot>, newest: Frozen<Snapshot> }
+type Files { main: Frozen<Snapshot>, in_progress: Frozen<Snapshot> }
 
 // A copy that has just been killed may take a moment to let go of the lock.
 const lock_wait = 200ms
@@ -66,8 +66,10 @@ pub type Saves {
   folder: Path,
   // Which folder is locked. A lock stays with it, even if another is put in its place.
   locked: unix.Metadata,
-  // The files as this copy read or left them. After a failed write, they're one of two ways.
-  known: List<Files>,
+  // The files as this copy last read or left them.
+  known: Files,
+  // What this copy was making of them when it failed. That may have taken effect even so.
+  attempted: Files? = none,
 }
 
 // Makes the folder if it's missing, keeps other copies out, and returns the games in it.
@@ -77,54 +79,69 @@ pub fn open(folder: Path) -> (Saves, List<Progress>) {
   io.make_folders(folder)
   lock = lock_folder(folder, lock_wait)
   files = read_files(folder)
-  saves = Saves { folder, locked: file_details.metadata_of(lock.file), known: [files] }
+  saves = Saves { folder, locked: file_details.metadata_of(lock.file), known: files }
   Locks.hold(lock)
   (saves, games_in(folder, files))
 }
 
+// A durable write ends in the main save, and any other stays in the save in progress.
 pub fn Saves.write(edit self, games: [Progress], is_durable: Bool) {
   // Otherwise `open` would refuse it.
   proved require has_distinct_seeds(games)
 
   save = (json.encode(Save { games }) + "\n").into_bytes()
   contents = Frozen.of(Snapshot { bytes: save })
-  found = @check()
-  written = Files { ..found, newest: contents }
-  @known = [found, written]
-  path: Path = "{@folder}/{newest}"
-  if is_durable {
-    found.newest.replace_if_unchanged(path, save)
-  } else {
-    io.save(path, save, durable: false)
-  }
+  path: Path = "{@folder}/{save_in_progress}"
+  @check_and_lock()
+  found = @known
+  @attempt(Files { ..found, in_progress: contents }, () => {
+    if is_durable {
+      // The file may change while this waits for the disk, so it checks again before replacing it.
+      found.in_progress.replace_if_unchanged(path, save)
+    } else {
+      // `replace_if_unchanged` always waits. With no wait, the check above is recent enough.
+      io.save(path, save, durable: false)
+    }
+  })
 
-  @known = [written]
-  if is_durable { @settle() }
+  if is_durable { @replace_main_save() }
 }
 
-// Moves `newest`, which has been synced, to `settled`. That took time, so this checks again, and
-// then doesn't wait for the disk until after the move.
-fn Saves.settle(edit self) {
-  found = @check()
-  moved = Files { settled: found.newest, newest: Frozen.of(Snapshot { bytes: none }) }
-  @known = [found, moved]
-  io.rename("{@folder}/{newest}", "{@folder}/{settled}", durable: false)
-  @known = [moved]
-  io.sync_parent("{@folder}/{settled}")
+// Moves the save in progress, which has been synced, over the main save. That took time, so this
+// checks again, and then doesn't wait for the disk until after the move.
+fn Saves.replace_main_save(edit self) {
+  from: Path = "{@folder}/{save_in_progress}"
+  to: Path = "{@folder}/{main_save}"
+  @check_and_lock()
+  moved = Files { main: @known.in_progress, in_progress: Frozen.of(Snapshot { bytes: none }) }
+  @attempt(moved, () => io.rename(from, to, durable: false))
+  io.sync_parent(to)
 }
 
-// Fails unless the files are as this copy read or left them, and no other copy is using them.
-pub fn Saves.check(edit self) -> Files {
+// Makes a change that should leave the files as `outcome`. If it fails they may be either way, and
+// the next check mustn't take this copy's own change for another's.
+fn Saves.attempt(edit self, outcome: Files, change: fn() fails io.Error) {
+  @attempted = outcome
+  change()
+  (@known, @attempted) = (outcome, none)
+}
+
+// Fails unless the files are as this copy read or left them, and no other copy is using them. If an
+// exact copy has been put in the folder's place, this locks that one and lets go of the old one.
+pub fn Saves.check_and_lock(edit self) {
   here = file_details.metadata(@folder, follow: true) else fail Changed {}
   new_lock: io.Lock? = if here.is_same_file(@locked) { none } else { lock_folder(@folder, 0s) }
   found = read_files(@folder)
-  files = @known.first_where(files => files == found) else fail Changed {}
+  if found != @known {
+    if found != @attempted { fail Changed {} }
+    @known = found
+  }
+
+  @attempted = none
   if take new_lock is some(lock) {
     @locked = file_details.metadata_of(lock.file)
     Locks.hold(lock)
   }
-
-  files
 }
 
 fn lock_folder(folder: Path, wait: Duration) -> io.Lock {
@@ -133,32 +150,35 @@ fn lock_folder(folder: Path, wait: Duration) -> io.Lock {
 
 fn read_files(folder: Path) -> Files {
   Files {
-    settled: Frozen.of(file_changes.snapshot("{folder}/{settled}")),
-    newest: Frozen.of(file_changes.snapshot("{folder}/{newest}")),
+    main: Frozen.of(file_changes.snapshot("{folder}/{main_save}")),
+    in_progress: Frozen.of(file_changes.snapshot("{folder}/{save_in_progress}")),
   }
 }
 
-// Both files are about to be replaced, so both have to be understood.
+// Both files are about to be replaced, so both have to be understood. Only the save in progress is
+// ever left unsynced, so only that may be passed over as torn.
 fn games_in(folder: Path, files: Files) -> List<Progress> {
   claim if succeeds { has_distinct_seeds(result) }
 
-  var games = List<Progress>()
-  for (name, file) in [(settled, files.settled), (newest, files.newest)] {
-    path: Path = "{folder}/{name}"
-    bytes = file.bytes else continue
-    save = json.decode_saved<Save>(bytes) catch e {
-      if name == newest and is_torn(bytes, e) { continue }
-      fail NotUnderstood { file: path.display(), reason: "{e}" }
-    }
+  main = if files.main.bytes is some(bytes) { decode("{folder}/{main_save}", bytes) } else { [] }
+  bytes = files.in_progress.bytes else return main
+  path: Path = "{folder}/{save_in_progress}"
+  in_progress = decode(path, bytes) catch NotUnderstood { looks_torn: true, .. } { return main }
+  progress.merged(in_progress, main)
+}
 
-    if Set.of(save.games.map(game => game.seed)).size < save.games.size {
-      fail NotUnderstood { file: path.display(), reason: "a seed is listed twice" }
-    }
+fn decode(path: Path, bytes: [u8]) -> List<Progress> {
+  claim if succeeds { has_distinct_seeds(result) }
 
-    games = if name == newest { progress.merged(save.games, games) } else { save.games }
+  save = json.decode_saved<Save>(bytes) catch e {
+    fail NotUnderstood { file: path.display(), reason: "{e}", looks_torn: is_torn(bytes, e) }
   }
 
-  games
+  if Set.of(save.games.map(game => game.seed)).size < save.games.size {
+    fail NotUnderstood { file: path.display(), reason: "a seed is listed twice" }
+  }
+
+  save.games
 }
 
 // A power cut can leave a file that wasn't synced with zeros in it, or without its end.
