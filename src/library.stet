@@ -3,9 +3,10 @@ import io
 import ./progress { Progress, has_distinct_seeds }
 import ./saves { Saves }
 
-// How safe the list is. One that's `written` survives a kill, and one that's `durable` survives a
-// power cut too.
-pub type Status = changed | failed | written | durable
+// What saving has yet to try. A change needs a write, to survive a kill. If that was made in a
+// race, it then needs a durable write, to survive a power cut too. A failure leaves nothing due, so
+// the next try comes with the next change, or on quitting.
+type Due = write | durable_write | nothing
 
 pub type Library {
   // The most recently entered comes first. It's frozen because the view copies its state for every
@@ -13,13 +14,13 @@ pub type Library {
   pub readonly games: Frozen<List<Progress>>,
   // This is none if the games last only until the player quits.
   saves: Saves? = none,
-  pub readonly status: Status = :changed,
-  // Whether a save has failed since the last durable one. What it held may be older than this race,
-  // so one that's only written doesn't make up for it.
+  due: Due = :write,
+  // Whether a write has failed since the last durable one. What it held may be older than this
+  // race, so a write that isn't durable doesn't make up for it.
   has_failed: Bool = false,
 }
   claim has_distinct_seeds(@games)
-  claim if @has_failed { @status is not :durable }
+  claim if @has_failed { not @is_saved() }
 
 pub fn Library.new() -> Library { Library { games: Frozen.of([]) } }
 
@@ -31,9 +32,8 @@ pub fn Library.open(folder: Path) -> Library {
   library
 }
 
-pub fn Library.is_saved(self) -> Bool {
-  @status is :durable or (@status is :written and not @has_failed)
-}
+// While this is false, every screen says "not saved".
+pub fn Library.is_saved(self) -> Bool { @due is not :write and not @has_failed }
 
 // A game that isn't listed is at its beginning.
 pub fn Library.progress(self, seed: Int) -> Progress {
@@ -62,13 +62,13 @@ pub spec fn is_left_alone(was: Library, now: Library, seed: Int) -> Bool {
 pub fn Library.note(edit self, current: Progress) {
   claim @games.first() == current
   claim every seed: Int { seed == current.seed or is_left_alone(old self, self, seed) }
-  claim identical(self, old self) or @status is :changed
+  claim identical(self, old self) or @due is :write
   claim @has_failed == old @has_failed
 
   if @games.first() == current { return }
   others = @games.filter(game => game.seed != current.seed and game.is_worth_keeping())
   @games = Frozen.of([current] + others)
-  @status = :changed
+  @due = :write
 }
 
 pub fn Library.forget(edit self, seed: Int) {
@@ -77,17 +77,17 @@ pub fn Library.forget(edit self, seed: Int) {
     other == seed or identical(@progress(other), (old self).progress(other))
   }
 
-  claim @status is :changed and @has_failed == old @has_failed
+  claim @due is :write and @has_failed == old @has_failed
 
   @games = Frozen.of(@games.filter(game => game.seed != seed))
-  @status = :changed
+  @due = :write
 }
 
 // Saves any change. Waiting for the disk would make a race stutter, so that's put off until the
-// race stops. After a failure it does nothing until the next change.
+// race stops.
 pub fn Library.save(edit self, is_racing: Bool) {
   claim identical(@games, old @games)
-  claim @status is not :changed or @saves is none
+  claim @due is not :write or @saves is none
   claim if @is_saved() and not (old self).is_saved() { last Saves.write(games: @games) returned _ }
   claim before Saves.write(_, _, is_durable) { is_durable == not is_racing }
 
@@ -97,15 +97,15 @@ pub fn Library.save(edit self, is_racing: Bool) {
     last Saves.write(is_durable: true) returned _
   }
 
-  if @status is :changed or (@status is :written and not is_racing) {
-    @write(is_durable: not is_racing) catch _ {}  // The status shows the failure.
+  if @due is :write or (@due is :durable_write and not is_racing) {
+    @write(is_durable: not is_racing) catch _ {}  // `is_saved` shows the failure.
   }
 }
 
 // The last try, on quitting. Even with nothing new to save, something else may have replaced what
 // was saved. A disk that merely can't be read now is no sign of that.
 pub fn Library.finish(edit self) {
-  if @status is not :durable { return @write(is_durable: true) }
+  if @due is not :nothing or @has_failed { return @write(is_durable: true) }
   if edit @saves is some(held) {
     held.check_and_lock() catch io.Error(_) {}
   }
@@ -114,10 +114,10 @@ pub fn Library.finish(edit self) {
 fn Library.write(edit self, is_durable: Bool) {
   edit held = @saves else return
   held.write(@games, is_durable) catch e {
-    (@status, @has_failed) = (:failed, true)
+    (@due, @has_failed) = (:nothing, true)
     fail e
   }
 
-  @status = if is_durable { :durable } else { :written }
+  @due = if is_durable { :nothing } else { :durable_write }
   if is_durable { @has_failed = false }
 }

@@ -207,7 +207,7 @@ fn handle_track_keys(edit game: Game) {
 }
 
 fn draw(edit frame: Frame, game: Game, library: Library) {
-  // The list has all that's shown, so its status is true of the screen.
+  // The list has all that's shown, so whether it's saved is true of the screen.
   proved require is_listed(game, library)
 
   var page = Frame.new((palette.columns, palette.rows))
