@@ -1,5 +1,5 @@
 // The state of a game, and what the player can do to it. This module knows nothing about the screen
-// or real time: the view calls `tick` on a timer.
+// or real time: pace.stet calls `tick` on a timer.
 import ./course { Course }
 import ./level { Level }
 import ./light { Color }

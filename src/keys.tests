@@ -1,8 +1,5 @@
 // What the keys do, and that a screen offers just those that work.
-import ./game { Game }
-import ./level { Level }
 import ./player { Move, Moves, Player, every_key }
-import ./race
 import ./screens { down, up }
 
 // Whether the key that turned `earlier` into `now` did what this label says.

@@ -9,7 +9,7 @@ import ./saves { Saves }
 type Due = write | durable_write | nothing
 
 pub type Library {
-  // The most recently entered comes first. It's frozen because the view copies its state for every
+  // The most recently entered comes first. It's frozen because term_ui copies the state for every
   // key and tick.
   pub readonly games: Frozen<List<Progress>>,
   // This is none if the games last only until the player quits.
@@ -20,7 +20,6 @@ pub type Library {
   has_failed: Bool = false,
 }
   claim has_distinct_seeds(@games)
-  claim if @has_failed { not @is_saved() }
 
 pub fn Library.new() -> Library { Library { games: Frozen.of([]) } }
 
@@ -33,7 +32,11 @@ pub fn Library.open(folder: Path) -> Library {
 }
 
 // While this is false, every screen says "not saved".
-pub fn Library.is_saved(self) -> Bool { @due is not :write and not @has_failed }
+pub fn Library.is_saved(self) -> Bool {
+  claim if @has_failed { not result }
+
+  @due is not :write and not @has_failed
+}
 
 // A game that isn't listed is at its beginning.
 pub fn Library.progress(self, seed: Int) -> Progress {

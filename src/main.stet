@@ -7,11 +7,11 @@ import screen_io { ScreenIo }
 import settings
 import terminal
 import extra/term_ui as ui
+import ./app
 import ./game { Game }
 import ./library { Library }
 import ./saves
 import ./typing
-import ./view
 
 // Steer a flash of seven colors to the finish in the order that each course asks for.
 data Options {
@@ -26,14 +26,14 @@ const time_to_stop = 5s
 
 data State { game: Game, library: Library }
 
-// Takes over the terminal, runs the view until it ends, and then puts the terminal back.
+// Takes over the terminal, runs the game until it ends, and then puts the terminal back.
 fn run_on_screen(edit state: State) -> ui.Ending {
   // The game has no Alt keys, so Escape is a key of its own, however soon another follows it.
   options = ui.Options { uses_mouse: false, uses_alt: false }
   (ending, received) = terminal.full_screen(time_to_stop, screen => {
     with ScreenIo = screen.io(), ScreenIo = typing.ReplyGuard {} {
       ui.run(edit state, options, (edit draft, edit provider) => with ui.View = edit provider {
-        view.show(edit draft.game, edit draft.library)
+        app.pass(edit draft.game, edit draft.library)
       })
     }
   })

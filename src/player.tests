@@ -1,11 +1,11 @@
 // Helpers that play the game with its keys and its clock, and read its screen.
 import extra/term_ui as ui
+import ./app
 import ./game { Game }
 import ./level { Level }
 import ./library { Library }
 import ./races
 import ./screens { down, escape, up }
-import ./view
 import ./winnable
 
 // A game on a screen with no terminal, and with no saves.
@@ -38,9 +38,7 @@ pub fn Player.twin(self) -> Player {
 
 pub fn Player.screen(edit self) -> Text {
   @session
-    .render((edit provider) => with ui.View = edit provider {
-      view.show(edit @game, edit @library)
-    })
+    .render((edit provider) => with ui.View = edit provider { app.pass(edit @game, edit @library) })
     .text()
 }
 

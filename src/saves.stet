@@ -50,7 +50,7 @@ fn if_absolute(setting: Path?) -> Path? {
   if path.display().starts_with("/") { path } else { none }
 }
 
-// The view copies its state for every key and tick, and a lock can't be copied. So it's kept here,
+// term_ui copies the state for every key and tick, and a lock can't be copied. So it's kept here,
 // until another takes its place.
 pub shared port Locks = HeldLock { hold }
 

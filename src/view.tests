@@ -1,6 +1,7 @@
 // What each screen shows.
 import ./player { Move, Player }
 import ./screens { squeezed }
+import ./level { Level }
 
 test "the forecast follows the gates" {
   var player = Player.new(1, :first_win)
