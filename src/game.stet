@@ -3,12 +3,17 @@
 import ./course { Course }
 import ./level { Level }
 import ./light { Color }
+import ./past
 import ./progress { Progress }
 import ./race { Arrivals, Flip, Journey, Side }
 import ./score { Score, Stars }
 
 // The ticks between the last arrival and the photo, which let the player see it cross the line.
 const photo_delay = 10
+
+// No race lasts this many ticks. The longest could take 247: 5 to reach the first gate, 58 in each
+// of four lanes, and 10 more until the photo. It's rounded up, and only claims use it.
+pub const tick_bound = 250
 
 pub type Phase = setting_up | racing | paused | photo
 
@@ -178,8 +183,8 @@ pub fn Game.flip(edit self, gate: Size) {
 
   if gate >= @course.track.size or @phase is :photo or @is_replay { return }
   @flips.push(Flip { time: @clock, gate })
-  proof race.the_same_past_gives_the_same_lanes(@course.track, old @flips, @flips, @clock)
-  proof race.the_same_past_gives_the_same_finish(@course.track, old @flips, @flips, @clock)
+  proof past.the_same_past_gives_the_same_lanes(@course.track, old @flips, @flips, @clock)
+  proof past.the_same_past_gives_the_same_finish(@course.track, old @flips, @flips, @clock)
 }
 
 // Whether the player's latest flip can be taken back. It can't once a color has met it, since that
@@ -190,11 +195,11 @@ pub fn Game.can_undo(self) -> Bool {
     == (@phase is not :photo
       and not @is_replay
       and @flips.size > 0
-      and race.has_the_same_lanes(@course.track, @flips, @flips[..@flips.size - 1], @clock))
+      and past.has_the_same_lanes(@course.track, @flips, @flips[..@flips.size - 1], @clock))
 
   if @phase is :photo or @is_replay { return false }
   latest = @flips.last() else return false
-  proof race.only_a_flip_that_was_met_has_changed_the_past(@course.track, @flips, @clock)
+  proof past.only_a_flip_that_was_met_has_changed_the_past(@course.track, @flips, @clock)
   not Color.all.any(color => latest.time < @journey(color).legs[latest.gate].start <= @clock)
 }
 
@@ -207,7 +212,7 @@ pub fn Game.undo(edit self) {
 
   if not @can_undo() { return }
   _ = @flips.pop()
-  proof race.the_same_lanes_give_the_same_finish(@course.track, old @flips, @flips, @clock)
+  proof past.the_same_lanes_give_the_same_finish(@course.track, old @flips, @flips, @clock)
 }
 
 pub fn Game.fire_or_pause(edit self) {
@@ -246,9 +251,11 @@ pub fn Game.tick(edit self) {
     }
   }
 
-  // Time passes only in a race, and no race lasts for 250 ticks.
+  // Time passes only in a race, and every race ends.
   claim @clock == old @clock + Int(old @phase is :racing)
-  claim if old @phase is :racing { @phase is :photo or (@phase is :racing and @clock < 250) }
+  claim if old @phase is :racing {
+    @phase is :photo or (@phase is :racing and @clock < tick_bound)
+  }
 
   // The tick on which the last color finishes pays for a win, and no other tick pays anything.
   claim @score.stars(@level)
@@ -264,8 +271,8 @@ pub fn Game.tick(edit self) {
   if @is_slow_motion { @note_slowing() }
   @clock += 1
   if @is_replay { @flips = @course.solution_until(@clock) }
-  proof race.a_longer_replay_has_the_same_past(@course.solution, @clock, @clock)
-  proof race.the_same_past_gives_the_same_lanes(@course.track, old @flips, @flips, @clock)
+  proof past.a_longer_replay_has_the_same_past(@course.solution, @clock, @clock)
+  proof past.the_same_past_gives_the_same_lanes(@course.track, old @flips, @flips, @clock)
   times = race.arrivals(@course.track, @flips)
   if times.all(time => time + photo_delay <= @clock) { @phase = :photo }
   if times.max() == @clock and not @is_replay and @course.goal.is_met_by(times) {

@@ -1,7 +1,8 @@
 // The proof that every course can be won by playing it. Only tests call this module.
-import ./game { Game }
+import ./game { Game, tick_bound }
 import ./light { Color }
-import ./race { Flip, Track, arrivals, journey, made_before }
+import ./past
+import ./race { Flip, Track, arrivals, journey }
 
 // Fires the flash on a course whose gates are at rest, and plays it with a player's own moves,
 // flipping each gate when the generator did.
@@ -19,8 +20,8 @@ pub fn copy_the_generator(edit game: Game) {
     invariant game.phase is :racing | :photo
     invariant 0 <= made <= solution.size and game.flips == solution[..made]
     invariant every flip in solution[made..] { flip.time >= game.clock }
-    invariant if game.phase is :racing { game.clock < 250 }
-    decreases (250 - game.clock, solution.size - made)
+    invariant if game.phase is :racing { game.clock < tick_bound }
+    decreases (tick_bound - game.clock, solution.size - made)
 
     if solution.get(made) is some(flip) and flip.time == game.clock {
       game.flip(Size(flip.gate))
@@ -46,7 +47,7 @@ proof fn flips_after_the_finish_change_nothing(
 
   prove all == made + all[made.size..]
 
-  race.the_same_past_gives_the_same_lanes(track, made, all, time)
+  past.the_same_past_gives_the_same_lanes(track, made, all, time)
   prove every color: Color {
     journey(track, made, color).legs == journey(track, all, color).legs
   }
